@@ -1,0 +1,31 @@
+// The old C module, which is in oldnav/. old_module.c answers this port by calling it.
+import ./geometry { Point }
+import ./route { Leg }
+
+// A point, and the triangles that it's on. There are several if it's on an edge or a vertex.
+pub data Spot { point: Point, triangles: List<Size> }
+
+pub data LadderEnds { bottom: Spot, top: Spot }
+
+// A leg of the old path, and the triangle that the character is in after it.
+pub data Step { leg: Leg, triangle: Size }
+
+// The old path, and the triangles that it goes through.
+pub data Corridor { start: Point, first_triangle: Size, steps: List<Step> }
+
+pub foreign type Finder
+
+pub port OldModule {
+  // `corners` has three vertex numbers for each triangle, and `door_posts` has two for each door.
+  Finder.open(
+    vertices: [Point],
+    corners: [Size],
+    door_posts: [Size],
+    ladders: [LadderEnds],
+  ) -> Finder
+    require corners.size % 3 == 0 and door_posts.size % 2 == 0
+    require every corner in corners { corner < vertices.size }
+
+  // Returns none if there's no way from the start to the goal.
+  Finder.find(edit self, start: Spot, goal: Spot) -> Corridor?
+}
