@@ -12,3 +12,30 @@ pub type Coordinate = Int where -max_coordinate <= it <= max_coordinate
 
 // z is up.
 pub data Point { x: Coordinate, y: Coordinate, z: Coordinate }
+
+// Seen from above, this is positive if `point` is to the left of the line from `from` to `to`,
+// negative if it's to the right, and zero if it's on the line. Its size is twice the area between
+// the three.
+pub fn leftness(from: Point, to: Point, point: Point) -> Int {
+  (to.x - from.x) * (point.y - from.y) - (to.y - from.y) * (point.x - from.x)
+}
+
+// How far above or below a triangle a character can be and still be standing on it.
+pub const height_tolerance = 50 * units_per_millimeter
+
+// Seen from above, the corners go counterclockwise.
+pub data Triangle { a: Point, b: Point, c: Point } where leftness(a, b, c) > 0
+
+// The space where a character stands on a triangle has five faces: three sides, a top and a bottom.
+// This returns how far inside each face the point is, on a scale of that face's own.
+pub fn Triangle.margins(self, point: Point) -> [i128; 5] {
+  weight_a = i128(leftness(@b, @c, point))
+  weight_b = i128(leftness(@c, @a, point))
+  weight_c = i128(leftness(@a, @b, point))
+  height = weight_a * (point.z - @a.z) + weight_b * (point.z - @b.z) + weight_c * (point.z - @c.z)
+  tolerance = i128(leftness(@a, @b, @c)) * height_tolerance
+  [weight_a, weight_b, weight_c, tolerance - height, tolerance + height]
+}
+
+// Whether a character at this point is standing on the triangle. Its edges count.
+pub fn Triangle.holds(self, point: Point) -> Bool { @margins(point).all(margin => margin >= 0) }
