@@ -39,3 +39,8 @@ pub fn Triangle.margins(self, point: Point) -> [i128; 5] {
 
 // Whether a character at this point is standing on the triangle. Its edges count.
 pub fn Triangle.holds(self, point: Point) -> Bool { @margins(point).all(margin => margin >= 0) }
+
+pub fn distance(from: Point, to: Point) -> F64 {
+  (x, y, z) = (F64(to.x - from.x), F64(to.y - from.y), F64(to.z - from.z))
+  (x * x + y * y + z * z).sqrt()
+}

@@ -1,6 +1,7 @@
 // The old C module, which is in oldnav/. old_module.c answers this port by calling it.
 import ./geometry { Point }
-import ./route { Leg }
+import ./level { Level }
+import ./route { Leg, Route }
 
 // A point, and the triangles that it's on. There are several if it's on an edge or a vertex.
 pub data Spot { point: Point, triangles: List<Size> }
@@ -28,4 +29,25 @@ pub port OldModule {
 
   // Returns none if there's no way from the start to the goal.
   Finder.find(edit self, start: Spot, goal: Spot) -> Corridor?
+}
+
+pub fn finder_for(level: Level) -> Finder {
+  blueprint = level.blueprint
+  Finder.open(
+    blueprint.vertices,
+    blueprint.triangles.flat_map(corners => copy corners[..]),
+    blueprint.doors.flat_map(door => copy door.posts[..]),
+    blueprint.ladders.map(ladder => LadderEnds {
+      bottom: spot(level, ladder.bottom),
+      top: spot(level, ladder.top),
+    }),
+  )
+}
+
+pub fn spot(level: Level, point: Point) -> Spot {
+  Spot { point, triangles: level.triangles_under(point) }
+}
+
+pub fn Corridor.old_route(self) -> Route {
+  Route { start: @start, legs: @steps.map(step => step.leg) }
 }

@@ -1,5 +1,6 @@
-import ./geometry { Coordinate }
+import ./geometry { Coordinate, distance }
 import ./route { Move }
+import ./samples { Terrain, World }
 
 fn at(x: Coordinate, y: Coordinate, z: Coordinate = 0) -> Point { Point { x, y, z } }
 
@@ -59,4 +60,66 @@ test "a ladder is climbed both ways, and without it there's no way up" {
   down = finder.find(upstairs, west) else panic("there's a ladder")
   expect down.steps[..2] == [step(top.point, 4), step(east.point, 3, :ladder(0))]
   expect bare.find(west, upstairs) is none
+}
+
+// A place to walk to, and the place where the character is after it. They differ for a ladder.
+data Hop { entry: Spot, exit: Spot }
+
+fn every_hop(level: Level) -> List<Hop> {
+  var hops = List<Hop>()
+  for ladder in level.blueprint.ladders {
+    (bottom, top) = (spot(level, ladder.bottom), spot(level, ladder.top))
+    hops.extend([Hop { entry: bottom, exit: top }, Hop { entry: top, exit: bottom }])
+  }
+
+  for triangle, exits in level.exits {
+    for exit in exits.filter(exit => triangle < exit.to) {
+      (a, b) = (level.blueprint.vertices[exit.left], level.blueprint.vertices[exit.right])
+      point = at((a.x + b.x) / 2, (a.y + b.y) / 2, (a.z + b.z) / 2)
+      middle = Spot { point, triangles: [triangle, exit.to] }
+      hops.push(Hop { entry: middle, exit: middle })
+    }
+  }
+
+  hops
+}
+
+// The length of the shortest way by midpoints and ladders, by Dijkstra's algorithm with no queue.
+fn shortest_by_midpoints(level: Level, start: Spot, goal: Spot) -> F64? {
+  var hops: List<Hop> = [Hop { entry: start, exit: start }, Hop { entry: goal, exit: goal }]
+  hops.append(every_hop(level))
+  var open = Map.of_pairs([(0, 0.0)]), done = Set<Int>()
+  loop {
+    nearest = try open.entry_list().min_by(entry => entry.value)
+    if nearest.key == 1 { return nearest.value }
+    _ = open.swap_remove(nearest.key)
+    done.add(nearest.key)
+
+    here = hops[nearest.key].exit
+    for i, hop in hops {
+      if done.has(i) or not hop.entry.triangles.any(triangle => here.triangles.has(triangle)) {
+        continue
+      }
+
+      cost = nearest.value
+        + distance(here.point, hop.entry.point)
+        + distance(hop.entry.point, hop.exit.point)
+      open[i] = min(open.get(i) else cost, cost)
+    }
+  }
+}
+
+test "the old path is the shortest by midpoints, if there is one" (seed: u32, terrain: Terrain) {
+  World { level, trips } = World(seed, terrain)
+  var finder = finder_for(level)
+  for (start, goal) in trips {
+    found = finder.find(spot(level, start), spot(level, goal))
+    shortest = shortest_by_midpoints(level, spot(level, start), spot(level, goal))
+    expect (found is none) == (shortest is none)
+    if found is some(corridor) and shortest is some(length) {
+      route = corridor.old_route()
+      expect route.start == start and route.end() == goal
+      expect (F64(route.length()) - length).abs() < 0.501  // A route's length is rounded.
+    }
+  }
 }

@@ -1,8 +1,33 @@
 // A character's path, as a start and the legs that follow it.
-import ./geometry { Point }
+import ./geometry { Point, distance }
 
 // A door or a ladder is named by its position in the level's list.
 pub type Move = walk | door(Size) | ladder(Size)
 
 // A door's leg ends where it starts: the character pauses in the doorway, and is then through it.
 pub data Leg { to: Point, move: Move }
+
+pub data Route { start: Point, legs: List<Leg> }
+
+pub fn Route.end(self) -> Point {
+  if @legs.last() is some(leg) { leg.to } else { @start }
+}
+
+// The doors and ladders that the route uses, in order.
+pub fn Route.links(self) -> List<Move> { links_of(@legs) }
+
+pub fn links_of(legs: [Leg]) -> List<Move> {
+  legs.map(leg => leg.move).filter(move => move != :walk)
+}
+
+// The distance walked and climbed, to the nearest unit. Only the total is rounded, so a straight
+// line measures the same however many legs it's cut into.
+pub fn Route.length(self) -> Int {
+  var total = 0.0, from = @start
+  for leg in @legs {
+    total += distance(from, leg.to)
+    from = leg.to
+  }
+
+  total.round().to_int() else panic("a route that long wouldn't fit in memory")
+}

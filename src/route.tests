@@ -1,0 +1,22 @@
+import ./samples { at, meter, walk }
+
+test "a route's length counts slopes and ladders, and its links are in order" {
+  route = Route {
+    start: at(0, 0),
+    legs: [
+      Leg { to: at(2, 3, 6), move: :walk },
+      Leg { to: at(2, 3, 6), move: :door(5) },
+      Leg { to: at(2, 3, 9), move: :ladder(1) },
+      Leg { to: at(2, 4, 9), move: :walk },
+    ],
+  }
+
+  expect route.length() == 11 * meter
+  expect route.links() == [:door(5), :ladder(1)]
+  expect route.end() == at(2, 4, 9)
+}
+
+test "a straight line measures the same in pieces" {
+  expect walk(List.filled_by(101, i => at(F64(i), F64(i)))).length() == 1_414_214
+  expect walk([at(0, 0), at(100, 100)]).length() == 1_414_214
+}
