@@ -94,3 +94,30 @@ fn point_in(level: Level, edit rng: random.Rng) -> Point {
     z: parts.sum(part => part.z) / parts.size,
   }
 }
+
+// A level of one-meter squares, in which "." is floor. The first row runs from y = 0 to y = 1, and
+// the vertex at (x, y) has the number y * (width + 1) + x.
+pub fn grid(rows: [Str]) -> Blueprint {
+  stride = rows[0].size + 1
+  vertices = List.filled_by(stride * (rows.size + 1), i => at(F64(i % stride), F64(i / stride)))
+  var triangles = List<[Size; 3]>()
+  for y, row in rows {
+    for x, square in row.bytes {
+      if square != '.' { continue }
+      corner = y * stride + x
+      triangles.push([corner, corner + 1, corner + stride + 1])
+      triangles.push([corner, corner + stride + 1, corner + stride])
+    }
+  }
+
+  Blueprint { vertices, triangles }
+}
+
+// Two squares wide with a ridge along x = 1, which is one meter high.
+pub fn ridge() -> Blueprint {
+  flat = grid(["..", "..", ".."])
+  Blueprint {
+    ..flat,
+    vertices: flat.vertices.map(v => if v.x == meter { Point { ..v, z: meter } } else { v }),
+  }
+}
