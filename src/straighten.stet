@@ -1,0 +1,49 @@
+// Makes the new path from the old module's corridor. The string is pinned wherever the old path
+// uses a door or a ladder, and each stretch between them is pulled taut by itself.
+import ./funnel { Portal, pull_taut }
+import ./geometry { Point }
+import ./level { Level }
+import ./old_module { Corridor }
+import ./route { Leg, Route }
+
+// Returns none if the corridor is broken, so that two triangles in a row don't share an edge.
+pub fn straighten(level: Level, corridor: Corridor) -> Route? {
+  var route = Route { start: corridor.start, legs: [] }, position = corridor.start
+
+  // These have been walked since the last pin.
+  var triangles: List<Size> = [corridor.first_triangle]
+  for step in corridor.steps {
+    if step.leg.move != :walk {
+      walk_on(edit route, try bends(level, route.end(), triangles, position), position)
+      route.legs.push(step.leg)
+      triangles.clear()
+    }
+
+    if triangles.last() != step.triangle { triangles.push(step.triangle) }
+    position = step.leg.to
+  }
+
+  walk_on(edit route, try bends(level, route.end(), triangles, position), position)
+  route
+}
+
+fn walk_on(edit route: Route, by_way_of: [Point], to: Point) {
+  for point in by_way_of { route.legs.push(Leg { to: point, move: :walk }) }
+  if route.end() != to { route.legs.push(Leg { to, move: :walk }) }
+}
+
+// Returns the waypoints of a taut path through the triangles, without its two ends.
+fn bends(level: Level, from: Point, triangles: [Size], to: Point) -> List<Point>? {
+  var portals = List<Portal>()
+  for i in 1..triangles.size {
+    portals.push(try portal_between(level, triangles[i - 1], triangles[i]))
+  }
+
+  corners = pull_taut(from, portals, to)
+  corners[1..corners.size - 1].map(corner => corner.point)
+}
+
+fn portal_between(level: Level, before: Size, after: Size) -> Portal? {
+  exit = try (try level.exits.get(before)).first_where(exit => exit.to == after)
+  Portal { left: level.blueprint.vertices[exit.left], right: level.blueprint.vertices[exit.right] }
+}

@@ -1,0 +1,130 @@
+import ./floor_check
+import ./geometry { distance, leftness }
+import ./level { Blueprint, Door, Ladder }
+import ./old_module { finder_for, spot }
+import ./samples { Terrain, World, at, grid, walk }
+
+fn corridor_for(level: Level, from: Point, to: Point) -> Corridor? {
+  var finder = finder_for(level)
+  finder.find(spot(level, from), spot(level, to))
+}
+
+fn straightened(blueprint: Blueprint, from: Point, to: Point) -> Route? {
+  level = Level.build(blueprint)
+  straighten(level, try corridor_for(level, from, to))
+}
+
+test "a path goes straight down a hall, and hugs the corner of a bend" {
+  expect straightened(grid(["....."]), at(0.1, 0.9), at(4.9, 0.8))
+    == walk([at(0.1, 0.9), at(4.9, 0.8)])
+  expect straightened(grid(["...", "##.", "##."]), at(0.5, 0.5), at(2.5, 2.5))
+    == walk([at(0.5, 0.5), at(2, 1), at(2.5, 2.5)])
+}
+
+test "a trip that goes nowhere has no legs" {
+  expect straightened(grid(["."]), at(0.5, 0.5), at(0.5, 0.5)) == walk([at(0.5, 0.5)])
+}
+
+test "a path pauses in the middle of a door, and at both ends of a ladder" {
+  blueprint = Blueprint {
+    ..grid(["....#.."]),
+    doors: [Door { name: "door", posts: [2, 10] }],
+    ladders: [Ladder { name: "ladder", bottom: at(3.9, 0.1), top: at(5.1, 0.9) }],
+  }
+
+  expect straightened(blueprint, at(0, 0), at(7, 0))?.legs == [
+    Leg { to: at(2, 0.5), move: :walk },
+    Leg { to: at(2, 0.5), move: :door(0) },
+    Leg { to: at(3.9, 0.1), move: :walk },
+    Leg { to: at(5.1, 0.9), move: :ladder(0) },
+    Leg { to: at(7, 0), move: :walk },
+  ]
+}
+
+test "a broken corridor gives no path" {
+  level = Level.build(grid(["..."]))
+  corridor = corridor_for(level, at(0.1, 0.9), at(2.9, 0.1)) else panic("the hall is connected")
+  expect straighten(level, Corridor { ..corridor, first_triangle: each(4, 99) }) is none
+}
+
+fn distance_from_above(from: Point, to: Point) -> F64 { distance(from, Point { ..to, z: from.z }) }
+
+fn touches(from: Point, to: Point, edge: [Point]) -> Bool {
+  (a, b) = (edge[0], edge[edge.size - 1])
+  leftness(from, to, a).sign() * leftness(from, to, b).sign() <= 0
+    and leftness(a, b, from).sign() * leftness(a, b, to).sign() <= 0
+    and min(a.x, b.x) <= max(from.x, to.x)
+    and min(from.x, to.x) <= max(a.x, b.x)
+    and min(a.y, b.y) <= max(from.y, to.y)
+    and min(from.y, to.y) <= max(a.y, b.y)
+}
+
+// The length of the shortest way through each gate in turn, where a gate is a point or an edge. It
+// tries a line from every end of a gate to every end of a later one.
+fn shortest_through(gates: [List<Point>]) -> F64 {
+  var best: List<(Int, Point, F64)> = [(0, gates[0][0], 0)]
+  for i in 1..gates.size {
+    for to in gates[i] {
+      var shortest = F64.infinity()
+      for (j, from, length) in best {
+        if j < i and gates[j + 1..i].all(gate => touches(from, to, gate)) {
+          shortest = min(shortest, length + distance_from_above(from, to))
+        }
+      }
+
+      best.push((i, to, shortest))
+    }
+  }
+
+  best[best.size - 1].2
+}
+
+// The model of rule 6. A pause is a gate that's a single point, and nothing can be cut across it.
+fn shortest_in(level: Level, corridor: Corridor) -> F64 {
+  var gates: List<List<Point>> = [[corridor.start]]
+  var total = 0.0, triangle = corridor.first_triangle, position = corridor.start
+  for step in corridor.steps {
+    if step.leg.move != :walk {
+      gates.push([position])
+      total += shortest_through(gates) + distance_from_above(position, step.leg.to)
+      gates = [[step.leg.to]]
+    } else if step.triangle != triangle {
+      shared = level.blueprint.triangles[triangle].filter(
+        vertex => level.blueprint.triangles[step.triangle].has(vertex)
+      )
+      gates.push(shared.map(vertex => level.blueprint.vertices[vertex]))
+    }
+
+    triangle = step.triangle
+    position = step.leg.to
+  }
+
+  gates.push([position])
+  total + shortest_through(gates)
+}
+
+test "seen from above, a path is the shortest through its corridor" (seed: u32, terrain: Terrain) {
+  World { level, trips } = World(seed, terrain)
+  for (from, to) in trips {
+    corridor = corridor_for(level, from, to) else continue
+    route = straighten(level, corridor) else panic("the corridor is whole")
+    var length = 0.0, position = route.start
+    for leg in route.legs {
+      length += distance_from_above(position, leg.to)
+      position = leg.to
+    }
+
+    expect (length - shortest_in(level, corridor)).abs() < 0.001
+  }
+}
+
+test "on flat floors, the new path is always fit to use" (seed: u32, is_regular: Bool) {
+  World { level, trips } = World(seed, if is_regular { :regular } else { :skewed })
+  for (from, to) in trips {
+    corridor = corridor_for(level, from, to) else continue
+    route = straighten(level, corridor) else panic("the corridor is whole")
+    old_route = corridor.old_route()
+    expect route.start == from and route.end() == to and route.links() == old_route.links()
+    expect floor_check.passes(level, route) and route.length() <= old_route.length()
+  }
+}
