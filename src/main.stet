@@ -9,7 +9,7 @@ import ./old_module
 import ./planner
 import ./report
 
-// Finds a path through a level for each trip.
+// Finds a straight path through a level for each trip.
 data Options {
   level: cli.File,        // a JSON file with the floor's triangles, doors and ladders
   trips: cli.FileOrDash,  // a JSON file with a list of trips, or - for standard input
@@ -27,7 +27,7 @@ fn print_paths(level: Level, trips: [Trip]) -> Bool {
   io.with_stdout(add => {
     for trip in trips {
       outcome = planner.plan(level, edit finder, trip)
-      if outcome is :impossible(_) { all_have_paths = false }
+      if outcome.route() is none { all_have_paths = false }
       add(report.line(level.blueprint, trip.name, outcome) + "\n")
     }
   })

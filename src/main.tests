@@ -23,11 +23,12 @@ fn run_trip(level: Str, from: Str, to: Str) -> CommandResult {
   run_command("{level} -", input: "[{trip(from, to)}]")
 }
 
-test "a trip's line has its length and its waypoints, with their doors and ladders" with scenarios {
+test "a trip's line has both lengths, both checks and the new waypoints" with scenarios {
   with_tool(() => {
     expect run_trip("house", "11,3,0", "15.5,2,3") == CommandResult {
-      stdout: `{"trip":"t","old_length":10.5902,"waypoints":[{"at":[11,3,0]},{"at":[12,3,0]},`
-        + `{"at":[12,3,0],"door":"kitchen door"},{"at":[14,4,0]},{"at":[15.5,1,0]},`
+      stdout: `{"trip":"t","path":"new","old_length":10.5902,"new_length":9.0311,`
+        + `"floor_check":{"old":"passed","new":"passed"},"waypoints":[{"at":[11,3,0]},`
+        + `{"at":[12,3,0]},{"at":[12,3,0],"door":"kitchen door"},{"at":[15.5,1,0]},`
         + `{"at":[15.5,1,3],"ladder":"loft ladder"},{"at":[15.5,2,3]}]}`
         + "\n",
     }
@@ -57,9 +58,9 @@ test "a trip with no path says why, and the others still run" with scenarios {
     result = run_command("islands -", input: "[{trips.join(",")}]")
     lines = result.stdout.lines()
     expect result.exit_code == 1 and lines.size == 4
-    expect lines[0] == `{"trip":"t","reason":"start_off_floor","waypoints":[]}`
-    expect lines[1] == `{"trip":"t","reason":"end_off_floor","waypoints":[]}`
-    expect lines[2] == `{"trip":"t","reason":"unreachable","waypoints":[]}`
+    expect lines[0] == `{"trip":"t","path":"none","reason":"start_off_floor","waypoints":[]}`
+    expect lines[1] == `{"trip":"t","path":"none","reason":"end_off_floor","waypoints":[]}`
+    expect lines[2] == `{"trip":"t","path":"none","reason":"unreachable","waypoints":[]}`
     expect lines[3].contains(`"old_length":0,`)
   })
 }

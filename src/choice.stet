@@ -1,0 +1,74 @@
+// Chooses between a trip's new path and its old one. Nothing is taken on trust here, neither from
+// the C module nor from the funnel.
+import ./floor_check
+import ./input { Trip }
+import ./level { Level }
+import ./route { Route }
+
+// Why a new path gave way.
+pub type Rejection = broken_corridor | wrong_endpoints | wrong_links | off_floor | longer
+
+pub data Measures { length: Int, is_on_floor: Bool }
+
+pub data Choice {
+  route: Route?,  // This is none if the new path was rejected, and the old one isn't safe either.
+  rejection: Rejection?,
+  old_measures: Measures,
+  new_measures: Measures?,
+}
+
+// The route goes where it was asked to, and passes the floor check.
+pub spec fn is_safe(level: Level, trip: Trip, route: Route) -> Bool {
+  route.start == trip.from and route.end() == trip.to and floor_check.passes(level, route)
+}
+
+spec fn is_no_worse(route: Route, old_route: Route) -> Bool {
+  route.links() == old_route.links() and route.length() <= old_route.length()
+}
+
+pub fn choose(level: Level, trip: Trip, old_route: Route, new_route: Route?) -> Choice {
+  // Whichever path a character is given, it's safe and no worse than the one that it had.
+  claim if result.route is some(route) {
+    is_safe(level, trip, route) and is_no_worse(route, old_route)
+  }
+
+  // A good new path is always used. Any other gives way to the old one, if that's safe.
+  claim if new_route is some(route)
+      and is_safe(level, trip, route)
+      and is_no_worse(route, old_route) {
+    result.rejection is none and result.route == route
+  } else {
+    result.rejection is not none
+      and result.route == if is_safe(level, trip, old_route) { old_route } else { none }
+  }
+
+  old_measures = measure(level, old_route)
+  new_measures = new_route.map(route => measure(level, route))
+  rejection: Rejection? = if new_route is some(route) and new_measures is some(measures) {
+    if not joins_ends(route, trip) {
+      :wrong_endpoints
+    } else if route.links() != old_route.links() {
+      :wrong_links
+    } else if not measures.is_on_floor {
+      :off_floor
+    } else if measures.length > old_measures.length {
+      :longer
+    } else {
+      none
+    }
+  } else {
+    :broken_corridor
+  }
+
+  is_old_safe = joins_ends(old_route, trip) and old_measures.is_on_floor
+  route = if rejection is none { new_route } else if is_old_safe { old_route } else { none }
+  Choice { route, rejection, old_measures, new_measures }
+}
+
+fn measure(level: Level, route: Route) -> Measures {
+  Measures { length: route.length(), is_on_floor: floor_check.passes(level, route) }
+}
+
+fn joins_ends(route: Route, trip: Trip) -> Bool {
+  route.start == trip.from and route.end() == trip.to
+}
