@@ -26,15 +26,29 @@ pub const height_tolerance = 50 * units_per_millimeter
 // Seen from above, the corners go counterclockwise.
 pub data Triangle { a: Point, b: Point, c: Point } where leftness(a, b, c) > 0
 
+// How far the point is above the triangle's plane, times twice the triangle's area.
+fn Triangle.scaled_height(self, point: Point) -> i128 {
+  i128(leftness(@b, @c, point)) * (point.z - @a.z)
+    + i128(leftness(@c, @a, point)) * (point.z - @b.z)
+    + i128(leftness(@a, @b, point)) * (point.z - @c.z)
+}
+
+pub fn Triangle.shares_plane_with(self, other: Triangle) -> Bool {
+  [other.a, other.b, other.c].all(corner => @scaled_height(corner) == 0)
+}
+
 // The space where a character stands on a triangle has five faces: three sides, a top and a bottom.
 // This returns how far inside each face the point is, on a scale of that face's own.
 pub fn Triangle.margins(self, point: Point) -> [i128; 5] {
-  weight_a = i128(leftness(@b, @c, point))
-  weight_b = i128(leftness(@c, @a, point))
-  weight_c = i128(leftness(@a, @b, point))
-  height = weight_a * (point.z - @a.z) + weight_b * (point.z - @b.z) + weight_c * (point.z - @c.z)
+  height = @scaled_height(point)
   tolerance = i128(leftness(@a, @b, @c)) * height_tolerance
-  [weight_a, weight_b, weight_c, tolerance - height, tolerance + height]
+  [
+    leftness(@b, @c, point),
+    leftness(@c, @a, point),
+    leftness(@a, @b, point),
+    tolerance - height,
+    tolerance + height,
+  ]
 }
 
 // Whether a character at this point is standing on the triangle. Its edges count.

@@ -21,7 +21,8 @@ pub fn walk(points: [Point]) -> Route {
 // wrong.
 pub type Terrain = regular | skewed | hilly
 
-// A random level, with two storeys that have holes, doors and ladders, and some trips in it.
+// A random level, with two storeys that have holes, thin walls, doors and ladders, and some trips
+// in it.
 pub data World { level: Level, trips: List<(Point, Point)> }
 
 const cells = 5  // This is the width of a storey.
@@ -77,7 +78,13 @@ fn add_storey(edit blueprint: Blueprint, edit rng: random.Rng, height: Int, terr
     }
 
     for half in halves {
-      if rng.chance(0.88) { blueprint.triangles.push(half) }
+      if rng.chance(0.05) {
+        // With its own copy of a vertex, a triangle has thin walls on two sides.
+        blueprint.triangles.push([blueprint.vertices.size, half[1], half[2]])
+        blueprint.vertices.push(blueprint.vertices[half[0]])
+      } else if rng.chance(0.9) {
+        blueprint.triangles.push(half)
+      }
     }
   }
 }

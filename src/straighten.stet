@@ -5,6 +5,7 @@ import ./geometry { Point }
 import ./level { Level }
 import ./old_module { Corridor }
 import ./route { Leg, Route }
+import ./slopes
 
 // Returns none if the corridor is broken, so that two triangles in a row don't share an edge.
 pub fn straighten(level: Level, corridor: Corridor) -> Route? {
@@ -34,13 +35,14 @@ fn walk_on(edit route: Route, by_way_of: [Point], to: Point) {
 
 // Returns the waypoints of a taut path through the triangles, without its two ends.
 fn bends(level: Level, from: Point, triangles: [Size], to: Point) -> List<Point>? {
-  var portals = List<Portal>()
+  var portals = List<Portal>(), creases = List<Bool>()
   for i in 1..triangles.size {
-    portals.push(try portal_between(level, triangles[i - 1], triangles[i]))
+    (before, after) = (triangles[i - 1], triangles[i])
+    portals.push(try portal_between(level, before, after))
+    creases.push(not level.triangles[before].shares_plane_with(level.triangles[after]))
   }
 
-  corners = pull_taut(from, portals, to)
-  corners[1..corners.size - 1].map(corner => corner.point)
+  slopes.drape(pull_taut(from, portals, to), portals, creases)
 }
 
 fn portal_between(level: Level, before: Size, after: Size) -> Portal? {

@@ -1,8 +1,8 @@
 import ./floor_check
 import ./geometry { distance, leftness }
 import ./level { Blueprint, Door, Ladder }
-import ./old_module { finder_for, spot }
-import ./samples { Terrain, World, at, grid, walk }
+import ./old_module { Spot, finder_for, spot }
+import ./samples { Terrain, World, at, grid, ridge, walk }
 
 fn corridor_for(level: Level, from: Point, to: Point) -> Corridor? {
   var finder = finder_for(level)
@@ -39,6 +39,32 @@ test "a path pauses in the middle of a door, and at both ends of a ladder" {
     Leg { to: at(5.1, 0.9), move: :ladder(0) },
     Leg { to: at(7, 0), move: :walk },
   ]
+}
+
+test "a path over a ridge has one waypoint on the crest" {
+  expect straightened(ridge(), at(0, 0.2), at(2, 0.6))
+    == walk([at(0, 0.2), at(1, 0.4, 1), at(2, 0.6)])
+}
+
+test "a path along a crest, or past a corner that it only touches, has no waypoints" {
+  expect straightened(ridge(), at(1, 0, 1), at(1, 3, 1)) == walk([at(1, 0, 1), at(1, 3, 1)])
+  expect straightened(grid(["..", "#."]), at(0, 0), at(2, 2)) == walk([at(0, 0), at(2, 2)])
+}
+
+test "a path turns right around at the tip of a thin wall" {
+  // The wall runs from (0, 1) to (1, 1), because the upper row has its own vertex at (0, 1).
+  var blueprint = grid(["..", ".."])
+  blueprint.vertices.push(at(0, 1))
+  blueprint.triangles[4][0] = 9
+  blueprint.triangles[5][0] = 9
+  level = Level.build(blueprint)
+  var finder = finder_for(level)
+  corridor = finder.find(
+    Spot { point: at(0.2, 1), triangles: [1] },
+    Spot { point: at(0.4, 1), triangles: [4] },
+  )
+  route = straighten(level, corridor else panic("there's a way around"))
+  expect route == walk([at(0.2, 1), at(1, 1), at(0.4, 1)])
 }
 
 test "a broken corridor gives no path" {
@@ -114,7 +140,9 @@ test "seen from above, a path is the shortest through its corridor" (seed: u32, 
       position = leg.to
     }
 
-    expect (length - shortest_in(level, corridor)).abs() < 0.001
+    // A waypoint on a crease is rounded by less than a unit, which can lengthen both of its legs.
+    rounding = if terrain == :hilly { 2 * F64(route.legs.size) } else { 0.0 }
+    expect -0.001 - rounding < length - shortest_in(level, corridor) < 0.001 + rounding
   }
 }
 
@@ -127,4 +155,21 @@ test "on flat floors, the new path is always fit to use" (seed: u32, is_regular:
     expect route.start == from and route.end() == to and route.links() == old_route.links()
     expect floor_check.passes(level, route) and route.length() <= old_route.length()
   }
+}
+
+test "on hills, the new path follows the ground" {
+  var straightened_count = 0
+  for seed in 0..150 {
+    World { level, trips } = World(u32(seed), :hilly)
+    for (from, to) in trips {
+      corridor = corridor_for(level, from, to) else continue
+      expect floor_check.passes(
+        level,
+        straighten(level, corridor) else panic("the corridor is whole"),
+      )
+      straightened_count += 1
+    }
+  }
+
+  expect straightened_count > 400
 }

@@ -1,0 +1,63 @@
+// Lays a taut path onto the floor. The funnel only looks from above, so by itself it would send a
+// character through a hill, or through the air over a dip.
+import ./funnel { Corner, Portal }
+import ./geometry { Point, leftness }
+
+// Returns the path's waypoints, without its two ends. They're its corners, and the points where it
+// crosses a crease. `creases` says for each portal whether the floor's slope changes there.
+pub fn drape(corners: [Corner], portals: [Portal], creases: [Bool]) -> List<Point> {
+  var points: List<Point> = [corners[0].point]
+  for i in 1..corners.size {
+    (from, to) = (corners[i - 1], corners[i])
+    for crossed in from.portals_passed..to.portals_passed {
+      if waypoint_on(portals[crossed], creases[crossed], from.point, to.point) is some(point) {
+        extend(edit points, point)
+      }
+    }
+
+    extend(edit points, to.point)
+  }
+
+  copy points[1..points.size - 1]
+}
+
+fn waypoint_on(portal: Portal, is_crease: Bool, from: Point, to: Point) -> Point? {
+  Portal { left, right } = portal
+  left_gap = leftness(from, to, left).abs()
+  right_gap = leftness(from, to, right).abs()
+
+  // If the line runs along the portal, the portals on either side have the same two vertices.
+  if left_gap == 0 and right_gap == 0 { return none }
+
+  // A vertex that's touched is a waypoint, so that rounding at a crease can't move the line over
+  // it.
+  if left_gap != 0 and right_gap != 0 and not is_crease { return none }
+
+  Point {
+    x: divide(left.x, right.x, left_gap, right_gap),
+    y: divide(left.y, right.y, left_gap, right_gap),
+    z: divide(left.z, right.z, left_gap, right_gap),
+  }
+}
+
+// Returns the whole number nearest to the point that divides `first` from `second` in this ratio.
+fn divide(first: Int, second: Int, first_share: Int, second_share: Int) -> Int {
+  offset = (second - first).mul_div(first_share, first_share + second_share, :half_even)
+  first + (offset else panic("the offset is no more than the difference"))
+}
+
+// Adds a point, in place of the last one if the path goes straight through that.
+fn extend(edit points: List<Point>, point: Point) {
+  if points.size >= 2 and is_between(points[points.size - 2], points[points.size - 1], point) {
+    _ = points.pop()
+  }
+
+  points.push(point)
+}
+
+fn is_between(from: Point, middle: Point, to: Point) -> Bool {
+  (x1, y1, z1) = (middle.x - from.x, middle.y - from.y, middle.z - from.z)
+  (x2, y2, z2) = (to.x - middle.x, to.y - middle.y, to.z - middle.z)
+  is_in_line = x1 * y2 == y1 * x2 and y1 * z2 == z1 * y2 and z1 * x2 == x1 * z2
+  is_in_line and x1 * x2 >= 0 and y1 * y2 >= 0 and z1 * z2 >= 0
+}
