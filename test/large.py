@@ -1,0 +1,82 @@
+#!/usr/bin/env python3
+"""Runs the built program on large levels, and follows each path over a height map of its own."""
+import json
+import math
+import os
+import random
+import subprocess
+
+random.seed(1)
+
+
+def run(level, trips):
+    for name, value in [("level.json", level), ("trips.json", trips)]:
+        with open(name, "w") as file:
+            json.dump(value, file)
+    command = [os.environ["PROGRAM"], "level.json", "trips.json"]
+    output = subprocess.run(command, check=True, stdout=subprocess.PIPE, timeout=300).stdout
+    lines = [json.loads(line) for line in output.splitlines()]
+    assert len(lines) == len(trips)
+    for trip, line in zip(trips, lines):
+        points = [waypoint["at"] for waypoint in line["waypoints"]]
+        length = sum(map(math.dist, points, points[1:]))
+        assert points[0] == trip["from"] and points[-1] == trip["to"], trip
+        assert abs(length - line[line["path"] + "_length"]) < 0.001, trip
+        assert length < line["old_length"] + 0.001, trip
+    return lines
+
+
+def grid(width, depth, is_floor, height):
+    vertices = [[x, y, height(x, y)] for y in range(depth + 1) for x in range(width + 1)]
+    triangles = []
+    for y in range(depth):
+        for x in range(width):
+            if is_floor(x, y):
+                low, high = y * (width + 1) + x, (y + 1) * (width + 1) + x
+                triangles += [[low, low + 1, high + 1], [low, high + 1, high]]
+    return {"vertices": vertices, "triangles": triangles}
+
+
+def hills_with_pillars(size, trip_count):
+    def is_floor(x, y):
+        return x % 7 > 1 or y % 5 > 1
+
+    def height(x, y):
+        return round(2 * math.sin(x / 5) * math.cos(y / 7), 3)
+
+    def ground(x, y):
+        column, row = math.floor(x), math.floor(y)
+        east, north = x - column, y - row
+        middle = height(column + 1, row) if east > north else height(column, row + 1)
+        most, least = max(east, north), min(east, north)
+        return (height(column, row) * (1 - most) + middle * (most - least)
+                + height(column + 1, row + 1) * least)
+
+    def somewhere():
+        while True:
+            x, y = (random.randrange(size * 1000) / 1000 for _ in "xy")
+            if is_floor(int(x), int(y)):
+                return [x, y, round(ground(x, y), 3)]
+
+    trips = [{"name": str(i), "from": somewhere(), "to": somewhere()} for i in range(trip_count)]
+    lines = run(grid(size, size, is_floor, height), trips)
+    hair = [-1e-9, 1e-9]
+    for line in lines:
+        points = [waypoint["at"] for waypoint in line["waypoints"]]
+        for start, end in zip(points, points[1:]):
+            for share in [0.1, 0.5, 0.9]:
+                x, y, z = (a + (b - a) * share for a, b in zip(start, end))
+                assert any(is_floor(int(x + dx), int(y + dy)) for dx in hair for dy in hair)
+                assert abs(z - ground(x, y)) < 0.002, line["trip"]
+    assert all(line["path"] == "new" for line in lines)
+
+
+def one_long_hall():
+    """The corridor has 200,000 triangles, and reaches the largest coordinate."""
+    trip = {"name": "hall", "from": [0, 0.9, 0], "to": [100_000, 0.2, 0]}
+    [line] = run(grid(100_000, 1, lambda x, y: True, lambda x, y: 0), [trip])
+    assert line["path"] == "new" and len(line["waypoints"]) == 2
+
+
+hills_with_pillars(size=300, trip_count=200)
+one_long_hall()
