@@ -1,0 +1,20 @@
+part of span
+
+// The value, partway along a line, of a margin with these values at its ends, times `along.whole`.
+spec fn blend(at_start: Int, at_end: Int, along: Fraction) -> Int {
+  at_start * (along.whole - along.part) + at_end * along.part
+}
+
+pub proof fn order_is_transitive(a: Fraction, b: Fraction, c: Fraction) {
+  about in_order(a, b), in_order(b, c)
+  claim if in_order(a, b) and in_order(b, c) { in_order(a, c) }
+}
+
+// A margin changes at a steady rate along a line.
+proof fn margins_blend(triangle: Triangle, from: Point, to: Point, along: Fraction) {
+  claim if every face in 0..5 {
+    blend(triangle.margins(from)[face], triangle.margins(to)[face], along) >= 0
+  } {
+    is_on(triangle, from, to, along)
+  }
+}
