@@ -18,7 +18,7 @@ pub data Choice {
 }
 
 // The route goes where it was asked to, and passes the floor check.
-pub spec fn is_safe(level: Level, trip: Trip, route: Route) -> Bool {
+spec fn is_safe(level: Level, trip: Trip, route: Route) -> Bool {
   route.start == trip.from and route.end() == trip.to and floor_check.passes(level, route)
 }
 
@@ -31,6 +31,8 @@ pub fn choose(level: Level, trip: Trip, old_route: Route, new_route: Route?) -> 
   claim if result.route is some(route) {
     is_safe(level, trip, route) and is_no_worse(route, old_route)
   }
+
+  claim if result.route is some(route) { floor_check.never_leaves_floor(level, route) }
 
   // A good new path is always used. Any other gives way to the old one, if that's safe.
   claim if new_route is some(route)

@@ -6,11 +6,59 @@
 import ./geometry { Point }
 import ./level { Level }
 import ./route { Leg, Route }
-import ./span { Span, span_on }
+import ./span { Fraction, Span, in_order, is_on, is_point_on, span_on }
+
+spec fn is_on_floor(level: Level, point: Point) -> Bool {
+  any triangle in level.triangles { is_point_on(triangle, point) }
+}
+
+// Every point of the line, as far as `end`, is on some triangle.
+spec fn is_floored_until(level: Level, from: Point, to: Point, end: Fraction) -> Bool {
+  every along: Fraction {
+    if in_order(along, end) {
+      any triangle in level.triangles { is_on(triangle, from, to, along) }
+    }
+  }
+}
+
+spec fn is_possible(level: Level, from: Point, leg: Leg) -> Bool {
+  is_on_floor(level, leg.to) and match leg.move {
+    :walk => is_floored_until(level, from, leg.to, Fraction { part: 1, whole: 1 })
+    :door(_) => leg.to == from
+    :ladder(number) => level.blueprint.ladders.get(number) is some(ladder)
+      and ((from, leg.to) == (ladder.bottom, ladder.top)
+        or (from, leg.to) == (ladder.top, ladder.bottom))
+  }
+}
+
+// The character is on the floor at every moment, except while it climbs one of the level's ladders.
+pub spec fn never_leaves_floor(level: Level, route: Route) -> Bool {
+  is_on_floor(level, route.start)
+    and every i, leg in route.legs { is_possible(level, position_before(route, i), leg) }
+}
+
+spec fn position_before(route: Route, leg: Int) -> Point {
+  if route.legs.get(leg - 1) is some(previous) { previous.to } else { route.start }
+}
+
+spec fn all_hold(level: Level, triangles: [Size], point: Point) -> Bool {
+  every number in triangles {
+    number < level.triangles.size and level.triangles[number].holds(point)
+  }
+}
 
 pub fn passes(level: Level, route: Route) -> Bool {
+  claim if result { never_leaves_floor(level, route) }
+
   var standing = level.triangles_under(route.start), from = route.start
-  for leg in route.legs {
+  for i, leg in route.legs {
+    invariant from == position_before(route, i) and all_hold(level, standing, from)
+    invariant if not standing.is_empty() {
+      is_on_floor(level, route.start) and every done in 0..i {
+        is_possible(level, position_before(route, done), route.legs[done])
+      }
+    }
+
     standing = after_leg(level, standing, from, leg)
     from = leg.to
   }
@@ -20,6 +68,10 @@ pub fn passes(level: Level, route: Route) -> Bool {
 
 // Returns the triangles that the character is on after the leg, and none if it can't be done.
 fn after_leg(level: Level, standing: [Size], from: Point, leg: Leg) -> List<Size> {
+  proved require all_hold(level, standing, from)
+  claim all_hold(level, result, leg.to)
+  claim if not result.is_empty() { not standing.is_empty() and is_possible(level, from, leg) }
+
   if standing.is_empty() { return [] }
 
   match leg.move {
@@ -35,25 +87,50 @@ fn after_leg(level: Level, standing: [Size], from: Point, leg: Leg) -> List<Size
 }
 
 fn after_door(level: Level, standing: [Size], door: Size, doorway: Point) -> List<Size> {
+  claim all_hold(level, result, doorway)
+
   standing
     .flat_map(triangle => level.exits[triangle].filter(exit => exit.door == door))
     .map(exit => exit.to)
     .filter(triangle => level.triangles[triangle].holds(doorway))
 }
 
+// The line has floor under it from its start to the end of this triangle's span.
+spec fn is_reached(level: Level, from: Point, to: Point, triangle: Size, span: Span) -> Bool {
+  triangle < level.triangles.size
+    and is_floored_until(level, from, to, span.last)
+    and if level.triangles[triangle].holds(to) { span.last.part == span.last.whole }
+}
+
 // Spreads from triangle to triangle over open edges, wherever the line is on both at once.
 fn after_walk(level: Level, standing: [Size], from: Point, to: Point) -> List<Size> {
+  proved require all_hold(level, standing, from)
+  claim all_hold(level, result, to)
+  claim if not result.is_empty() {
+    is_floored_until(level, from, to, Fraction { part: 1, whole: 1 })
+  }
+
   var reached = List<(Size, Span)>(), seen = Set.of(standing)
   for triangle in standing {
+    invariant every (number, known) in reached { is_reached(level, from, to, number, known) }
+
     span = span_on(level.triangles[triangle], from, to) else panic("the line starts on it")
     reached.push((triangle, span))
   }
 
   var arrived = List<Size>()
   while reached.pop() is some((triangle, span)) {
+    invariant every (number, known) in reached { is_reached(level, from, to, number, known) }
+    invariant all_hold(level, arrived, to)
+    invariant if not arrived.is_empty() {
+      is_floored_until(level, from, to, Fraction { part: 1, whole: 1 })
+    }
+
     if level.triangles[triangle].holds(to) { arrived.push(triangle) }
 
     for exit in level.exits[triangle] {
+      invariant every (number, known) in reached { is_reached(level, from, to, number, known) }
+
       if exit.door is not none or seen.has(exit.to) { continue }
       if span_on(level.triangles[exit.to], from, to) is some(next) and next.meets(span) {
         seen.add(exit.to)

@@ -1,5 +1,6 @@
 // Takes one trip from its endpoints to a path.
-import ./choice { Choice, choose, is_safe }
+import ./choice { Choice, choose }
+import ./floor_check { never_leaves_floor }
 import ./input { Trip }
 import ./level { Level }
 import ./old_module { Finder, spot }
@@ -17,7 +18,9 @@ pub fn Outcome.route(self) -> Route? {
 
 // The finder has to be one that was made for this level.
 pub fn plan(level: Level, edit finder: Finder, trip: Trip) -> Outcome {
-  claim if result.route() is some(route) { is_safe(level, trip, route) }
+  claim if result.route() is some(route) {
+    route.start == trip.from and route.end() == trip.to and never_leaves_floor(level, route)
+  }
 
   start = spot(level, trip.from)
   goal = spot(level, trip.to)

@@ -43,6 +43,10 @@ pub spec fn is_on(triangle: Triangle, from: Point, to: Point, along: Fraction) -
     and ground - tolerance <= place.z * area <= ground + tolerance
 }
 
+pub spec fn is_point_on(triangle: Triangle, point: Point) -> Bool {
+  is_on(triangle, point, point, Fraction { part: 0, whole: 1 })
+}
+
 pub fn Fraction.is_at_most(self, other: Fraction) -> Bool {
   claim result == in_order(self, other)
 
