@@ -4,16 +4,27 @@ import ./funnel { Portal, pull_taut }
 import ./geometry { Point }
 import ./level { Level }
 import ./old_module { Corridor }
-import ./route { Leg, Route }
+import ./route { Leg, Route, links_of }
 import ./slopes
 
 // Returns none if the corridor is broken, so that two triangles in a row don't share an edge.
 pub fn straighten(level: Level, corridor: Corridor) -> Route? {
+  // Straightening moves neither end, and keeps every door and ladder in its order.
+  claim if result is some(route) {
+    route.start == corridor.start
+      and route.end() == corridor.old_route().end()
+      and route.links() == corridor.old_route().links()
+  }
+
   var route = Route { start: corridor.start, legs: [] }, position = corridor.start
 
   // These have been walked since the last pin.
   var triangles: List<Size> = [corridor.first_triangle]
-  for step in corridor.steps {
+  for i, step in corridor.steps {
+    invariant route.start == corridor.start
+    invariant position == if i == 0 { corridor.start } else { corridor.steps[i - 1].leg.to }
+    invariant route.links() == links_of(corridor.steps[..i].map(done => done.leg))
+
     if step.leg.move != :walk {
       walk_on(edit route, try bends(level, route.end(), triangles, position), position)
       route.legs.push(step.leg)
@@ -29,6 +40,8 @@ pub fn straighten(level: Level, corridor: Corridor) -> Route? {
 }
 
 fn walk_on(edit route: Route, by_way_of: [Point], to: Point) {
+  claim route.start == old route.start and route.end() == to and route.links() == old route.links()
+
   for point in by_way_of { route.legs.push(Leg { to: point, move: :walk }) }
   if route.end() != to { route.legs.push(Leg { to, move: :walk }) }
 }
