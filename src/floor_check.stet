@@ -53,6 +53,8 @@ pub fn passes(level: Level, route: Route) -> Bool {
   var standing = level.triangles_under(route.start), from = route.start
   for i, leg in route.legs {
     invariant from == position_before(route, i) and all_hold(level, standing, from)
+
+    // The character is still standing somewhere only if every leg so far was possible.
     invariant if not standing.is_empty() {
       is_on_floor(level, route.start) and every done in 0..i {
         is_possible(level, position_before(route, done), route.legs[done])

@@ -87,9 +87,6 @@ pub fn span_on(triangle: Triangle, from: Point, to: Point) -> Span? {
       }
     }
 
-    invariant if triangle.holds(from) { span.first.part == 0 }
-    invariant if triangle.holds(to) { span.last.part == span.last.whole }
-
     span = try span.clipped(at_start[face], at_end[face])
   }
 

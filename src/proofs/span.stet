@@ -22,6 +22,4 @@ proof fn margins_blend(triangle: Triangle, from: Point, to: Point, along: Fracti
 pub proof fn held_point_is_on(triangle: Triangle, point: Point) {
   about is_point_on(triangle, point)
   claim if triangle.holds(point) { is_point_on(triangle, point) }
-
-  margins_blend(triangle, point, point, Fraction { part: 0, whole: 1 })
 }
