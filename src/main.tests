@@ -5,11 +5,19 @@ import server/scenarios { CommandResult, run_command }
 const house: [u8] = embed "../demo/house.json"
 
 fn with_tool(scene: fn()) {
-  files: [(Str, [u8]); 3] = [
+  files: [(Str, [u8]); 5] = [
     ("house", house),
     (
       "islands",
       `{"vertices": [[0,0,0], [1,0,0], [0,1,0], [5,0,0], [5,1,0]], "triangles": [[0,1,2], [1,3,4]]}`,
+    ),
+    (
+      "peak",
+      `{"vertices": [[-4,0,0], [0,-4,0], [4,0,0], [0,0,30]], "triangles": [[0,1,3], [1,2,3]]}`,
+    ),
+    (
+      "cliff",
+      `{"vertices": [[0,0,0], [0,2,0], [-0.001,1,9], [3,1,0], [-3,1,9]], "triangles": [[0,1,3], [0,1,2], [1,2,4]]}`,
     ),
     ("flawed", `{"vertices": [], "triangles": [[0,1,2]]}`),
   ]
@@ -32,6 +40,26 @@ test "a trip's line has both lengths, both checks and the new waypoints" with sc
         + `{"at":[15.5,1,3],"ladder":"loft ladder"},{"at":[15.5,2,3]}]}`
         + "\n",
     }
+  })
+}
+
+test "a taut path that would climb over a peak gives way to the old one" with scenarios {
+  with_tool(() => {
+    expect run_trip("peak", "-4,0,0", "4,0,0") == CommandResult {
+      stdout: `{"trip":"t","path":"old","reason":"longer","old_length":31.305,"new_length":60.531,`
+        + `"floor_check":{"old":"passed","new":"passed"},`
+        + `"waypoints":[{"at":[-4,0,0]},{"at":[0,-2,15]},{"at":[4,0,0]}]}`
+        + "\n",
+    }
+  })
+}
+
+test "a taut path that rounding pushes off a sheer slope gives way to the old one" with scenarios {
+  with_tool(() => {
+    result = run_trip("cliff", "1,1.345,0", "-1,1.345,5.895")
+    expect result.exit_code == 0
+    expect result.stdout.starts_with(`{"trip":"t","path":"old","reason":"off_floor",`)
+    expect result.stdout.contains(`"floor_check":{"old":"passed","new":"failed"}`)
   })
 }
 
