@@ -22,3 +22,13 @@
 ## Other rules
 - A route that's equally short on the old module's measure may be chosen either way, but the same
   input always gives the same output.
+- A trip that starts or ends exactly in a doorway, or on a thin wall, counts as being on whichever
+  side suits it, and doesn't use that door. So does a ladder's end.
+- A trip whose two ends are the same point has one waypoint.
+- A new path that's exactly as long as the old one is used.
+- A waypoint on a change of slope is rounded to 0.1 mm. A trip's own ends are never moved, even if
+  they're a little above or below the floor.
+- The whole run is refused, with nothing printed, for an unknown field, a triangle with no area from
+  above, two triangles on the same side of a shared edge, a door that isn't on a shared edge, two
+  doors on one edge, or a ladder with an end off the floor.
+- Names needn't be unique, so a wide door can be several edges with one name.
