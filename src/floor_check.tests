@@ -2,7 +2,7 @@ import ./geometry { Triangle, leftness }
 import ./level { Blueprint, Door, Ladder }
 import ./old_module { finder_for, spot }
 import ./route { Move }
-import ./samples { Terrain, World, at, grid, ridge, walk }
+import ./samples { Layout, Terrain, World, at, grid, ridge, walk }
 
 test "a path may touch a corner or follow a wall, but not cut the corner by a hair" {
   level = Level.build(grid(["..", "#."]))
@@ -71,8 +71,8 @@ test "a ladder is only climbed from one end to the other" {
   expect not passes(level, via(at(3, 1), bottom, :ladder(0), top, at(3, 1)))
 }
 
-test "every old path passes" (seed: u32, terrain: Terrain) {
-  World { level, trips } = World(seed, terrain)
+test "every old path passes" (seed: u32, terrain: Terrain, layout: Layout) {
+  World { level, trips } = World(seed, terrain, layout)
   var finder = finder_for(level)
   for (from, to) in trips {
     if finder.find(spot(level, from), spot(level, to)) is some(corridor) {

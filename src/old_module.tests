@@ -1,6 +1,6 @@
 import ./geometry { Coordinate, distance }
 import ./route { Move }
-import ./samples { Terrain, World }
+import ./samples { Layout, Terrain, World }
 
 fn at(x: Coordinate, y: Coordinate, z: Coordinate = 0) -> Point { Point { x, y, z } }
 
@@ -109,8 +109,12 @@ fn shortest_by_midpoints(level: Level, start: Spot, goal: Spot) -> F64? {
   }
 }
 
-test "the old path is the shortest by midpoints, if there is one" (seed: u32, terrain: Terrain) {
-  World { level, trips } = World(seed, terrain)
+test "the old path is the shortest by midpoints, if there is one" (
+  seed: u32,
+  terrain: Terrain,
+  layout: Layout,
+) {
+  World { level, trips } = World(seed, terrain, layout)
   var finder = finder_for(level)
   for (start, goal) in trips {
     found = finder.find(spot(level, start), spot(level, goal))

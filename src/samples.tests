@@ -6,6 +6,9 @@ import ./route { Leg, Route }
 
 pub const meter = 10_000
 
+// README.md's 5 cm.
+pub const tolerance = meter / 20
+
 fn units(meters: F64) -> Coordinate {
   (meters * F64(meter)).round().to_int(-max_coordinate, max_coordinate) else panic("too far away")
 }
@@ -21,17 +24,32 @@ pub fn walk(points: [Point]) -> Route {
 // wrong.
 pub type Terrain = regular | skewed | hilly
 
+// Where a level lies. The last three reach the limit of the coordinates, and a vast one is 180 km
+// across.
+pub type Site = near_origin | around_origin | lowest | highest | vast
+
+// What a world has beyond two separate storeys near the origin.
+pub data Layout {
+  has_ramp: Bool = false,    // It winds from the lower storey to the upper, passing between them.
+  is_cramped: Bool = false,  // The storeys are 7 cm apart, so a point can be on two floors at once.
+  hovers: Bool = false,      // Trips and ladders end up to 5 cm above or below the floor.
+  site: Site = :near_origin,
+}
+
 // A random level, with two storeys that have holes, thin walls, doors and ladders, and some trips
-// in it.
+// in it. Every coordinate is a whole number of millimeters, as in a file.
 pub data World { level: Level, trips: List<(Point, Point)> }
 
 const cells = 5  // This is the width of a storey.
 
-pub fn World.new(seed: u32, terrain: Terrain) -> World {
+pub fn World.new(seed: u32, terrain: Terrain, layout: Layout = Layout {}) -> World {
   var rng = random.new(seed), blueprint = Blueprint { vertices: [], triangles: [] }
-  for storey in 0..2 {
-    add_storey(edit blueprint, edit rng, storey * 3 * meter, terrain)
-  }
+  headroom = if layout.is_cramped { 720 } else { 3 * meter }
+  add_storey(edit blueprint, edit rng, 0, terrain)
+  upper = blueprint.vertices.size
+  add_storey(edit blueprint, edit rng, headroom, terrain)
+  if layout.has_ramp { add_ramp(edit blueprint, rng.below(cells), upper, headroom) }
+  move_to(edit blueprint.vertices, layout.site)
 
   bare = Level.build(blueprint)
   for triangle, exits in bare.exits {
@@ -46,12 +64,22 @@ pub fn World.new(seed: u32, terrain: Terrain) -> World {
   }
 
   for number in 0..rng.below(4) {
-    (bottom, top) = (point_in(bare, edit rng), point_in(bare, edit rng))
+    (bottom, top) = two_points_in(blueprint, edit rng, layout.hovers)
     blueprint.ladders.push(Ladder { name: "ladder {number}", bottom, top })
   }
 
-  trips = List.filled_by(6, _ => (point_in(bare, edit rng), point_in(bare, edit rng)))
+  trips = List.filled_by(6, _ => two_points_in(blueprint, edit rng, layout.hovers))
   World { level: Level.build(blueprint), trips }
+}
+
+// A layout for a test that counts its results, and so goes through a fixed run of seeds.
+pub fn Layout.numbered(number: Size) -> Layout {
+  Layout {
+    has_ramp: number % 2 == 1,
+    hovers: number / 2 % 2 == 1,
+    is_cramped: number / 4 % 2 == 1,
+    site: Site.all[number % Site.all.size],
+  }
 }
 
 fn add_storey(edit blueprint: Blueprint, edit rng: random.Rng, height: Int, terrain: Terrain) {
@@ -89,16 +117,75 @@ fn add_storey(edit blueprint: Blueprint, edit rng: random.Rng, height: Int, terr
   }
 }
 
-// The point is often on an edge or a vertex.
-fn point_in(level: Level, edit rng: random.Rng) -> Point {
-  triangle = level.triangles[rng.below(level.triangles.size)]
-  corners = [triangle.a, triangle.b, triangle.c]
-  picked = List.filled_by(4, _ => corners[rng.below(3)])
+// The ramp leaves the east side of the lower storey by this row, turns back around one vertex,
+// climbs over the whole storey, and turns again to join the west side of the upper one. `upper` is
+// the number of that storey's first vertex.
+fn add_ramp(edit blueprint: Blueprint, row: Int, upper: Int, headroom: Int) {
+  // Each new vertex takes the place of the left or the right end of the ramp's latest edge. Its
+  // height is in sixths of the headroom.
+  var strip: List<(Bool, Int, Int, Int)> = [(false, cells + 1, row, 0)]
+  strip.extend([(false, cells + 1, row + 2, 0), (false, cells, row + 2, 1)])
+  for column in reverse 1..cells {
+    strip.extend([(true, column, row + 1, 6 - column), (false, column, row + 2, 6 - column)])
+  }
+
+  var (left, right) = ((row + 2) * (cells + 1) - 1, (row + 1) * (cells + 1) - 1)
+  for (is_left, x, y, sixths) in strip {
+    next = add_vertex(edit blueprint, x, y, headroom * sixths / 6)
+    blueprint.triangles.push([left, right, next])
+    if is_left { left = next } else { right = next }
+  }
+
+  pivot = upper + (row + 1) * (cells + 1)
+  blueprint.triangles.push([left, right, pivot])
+  for (x, y) in [(0, row + 2), (-1, row + 2), (-1, row)] {
+    next = add_vertex(edit blueprint, x, y, headroom)
+    blueprint.triangles.push([pivot, right, next])
+    right = next
+  }
+
+  blueprint.triangles.push([pivot, right, upper + row * (cells + 1)])
+}
+
+fn add_vertex(edit blueprint: Blueprint, column: Int, row: Int, z: Int) -> Size {
+  blueprint.vertices.push(Point { x: column * meter, y: row * meter, z })
+  blueprint.vertices.size - 1
+}
+
+fn move_to(edit vertices: [Point], site: Site) {
+  xs = placed(vertices.map(vertex => Int(vertex.x)), site, max_coordinate)
+  ys = placed(vertices.map(vertex => Int(vertex.y)), site, max_coordinate)
+
+  // This leaves room for a point to hover.
+  zs = placed(vertices.map(vertex => Int(vertex.z)), site, max_coordinate - tolerance)
+  for i in 0..vertices.size { vertices[i] = Point { x: xs[i], y: ys[i], z: zs[i] } }
+}
+
+fn placed(coordinates: [Int], site: Site, limit: Int) -> List<Int> {
+  (least, most) = (coordinates.min() else 0, coordinates.max() else 0)
+  coordinates.map(coordinate => match site {
+    :near_origin => coordinate
+    :around_origin => coordinate - 2 * meter
+    :lowest => coordinate - least - limit
+    :highest => coordinate - most + limit
+    :vast => (coordinate - least) * 25_000 - limit
+  })
+}
+
+fn two_points_in(blueprint: Blueprint, edit rng: random.Rng, hovers: Bool) -> (Point, Point) {
+  (point_in(blueprint, edit rng, hovers), point_in(blueprint, edit rng, hovers))
+}
+
+// The point is often on an edge or a vertex. If it hovers, it's often as far off as it can be.
+fn point_in(blueprint: Blueprint, edit rng: random.Rng, hovers: Bool) -> Point {
+  corners = blueprint.triangles[rng.below(blueprint.triangles.size)]
+  picked = List.filled_by(4, _ => blueprint.vertices[corners[rng.below(3)]])
   parts = picked[..1 << rng.below(3)]
+  lifts = [-tolerance, tolerance, 10 * rng.between(-50, 50)]
   Point {
     x: parts.sum(part => part.x) / parts.size,
     y: parts.sum(part => part.y) / parts.size,
-    z: parts.sum(part => part.z) / parts.size,
+    z: parts.sum(part => part.z) / parts.size + if hovers { lifts[rng.below(3)] } else { 0 },
   }
 }
 

@@ -2,7 +2,7 @@ import ./floor_check
 import ./geometry { distance, leftness }
 import ./level { Blueprint, Door, Ladder }
 import ./old_module { Spot, finder_for, spot }
-import ./samples { Terrain, World, at, grid, ridge, walk }
+import ./samples { Layout, Site, Terrain, World, at, grid, meter, ridge, walk }
 
 fn corridor_for(level: Level, from: Point, to: Point) -> Corridor? {
   var finder = finder_for(level)
@@ -129,8 +129,12 @@ fn shortest_in(level: Level, corridor: Corridor) -> F64 {
   total + shortest_through(gates)
 }
 
-test "seen from above, a path is the shortest through its corridor" (seed: u32, terrain: Terrain) {
-  World { level, trips } = World(seed, terrain)
+test "seen from above, a path is the shortest through its corridor" (
+  seed: u32,
+  terrain: Terrain,
+  layout: Layout,
+) {
+  World { level, trips } = World(seed, terrain, layout)
   for (from, to) in trips {
     corridor = corridor_for(level, from, to) else continue
     route = straighten(level, corridor) else panic("the corridor is whole")
@@ -141,13 +145,13 @@ test "seen from above, a path is the shortest through its corridor" (seed: u32, 
     }
 
     // A waypoint on a crease is rounded by less than a unit, which can lengthen both of its legs.
-    rounding = if terrain == :hilly { 2 * F64(route.legs.size) } else { 0.0 }
+    rounding = if terrain == :hilly or layout.has_ramp { 2 * F64(route.legs.size) } else { 0.0 }
     expect -0.001 - rounding < length - shortest_in(level, corridor) < 0.001 + rounding
   }
 }
 
-test "on flat floors, the new path is always fit to use" (seed: u32, is_regular: Bool) {
-  World { level, trips } = World(seed, if is_regular { :regular } else { :skewed })
+test "on flat floors, the new path is always fit to use" (seed: u32, is_regular: Bool, site: Site) {
+  World { level, trips } = World(seed, if is_regular { :regular } else { :skewed }, Layout { site })
   for (from, to) in trips {
     corridor = corridor_for(level, from, to) else continue
     route = straighten(level, corridor) else panic("the corridor is whole")
@@ -172,4 +176,24 @@ test "on hills, the new path follows the ground" {
   }
 
   expect straightened_count > 400
+}
+
+test "in every layout, the new path follows the ground" {
+  var straightened_count = 0, climb_count = 0
+  for seed in 0..240 {
+    (terrain, layout) = (Terrain.all[seed % 3], Layout.numbered(seed))
+    World { level, trips } = World(u32(seed), terrain, layout)
+    for (from, to) in trips {
+      corridor = corridor_for(level, from, to) else continue
+      route = straighten(level, corridor) else panic("the corridor is whole")
+      expect floor_check.passes(level, route)
+      straightened_count += 1
+
+      // Only the ramp climbs so far with no ladder, unless the hills are vast.
+      is_climb = (to.z - from.z).abs() > 2 * meter and layout.site != :vast
+      if is_climb and not route.links().any(link => link is :ladder(_)) { climb_count += 1 }
+    }
+  }
+
+  expect straightened_count > 1000 and climb_count > 20
 }
