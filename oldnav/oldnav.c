@@ -190,20 +190,42 @@ static void offer(NavMesh *mesh, size_t node, NavPoint stop, size_t parent, size
   push(mesh, (Queued){cost + distance(point, mesh->goal.point), node});
 }
 
+static bool is_on(NavSpot spot, size_t triangle) {
+  for (size_t i = 0; i < spot.triangle_count; i++) {
+    if (spot.triangles[i] == triangle) return true;
+  }
+  return false;
+}
+
+/* The node is the start, or the end of a ladder. */
+static NavSpot spot_of(const NavMesh *mesh, size_t node) {
+  return node == mesh->start_node ? mesh->start : ladder_end(mesh, node - mesh->side_count);
+}
+
+/* Whether the node is a side with a door, and the spot is on the triangle across that door. A spot
+ * that's on both triangles has no need of the door. Going by the door's middle is never shorter for
+ * it, but it can be just as long, and then rounding would decide. */
+static bool is_across_door(const NavMesh *mesh, size_t node, NavSpot spot) {
+  return node < mesh->side_count && mesh->sides[node].door != NONE &&
+         is_on(spot, mesh->sides[node].twin / 3);
+}
+
 /* Offers every way on from a node that's in this triangle. */
 static void cross(NavMesh *mesh, size_t node, size_t triangle) {
-  for (size_t i = 0; i < mesh->goal.triangle_count; i++) {
-    if (mesh->goal.triangles[i] != triangle) continue;
+  if (is_on(mesh->goal, triangle) && !is_across_door(mesh, node, mesh->goal)) {
     offer(mesh, mesh->goal_node, mesh->goal.point, node, triangle);
   }
 
   for (size_t side = 3 * triangle; side < 3 * triangle + 3; side++) {
     size_t twin = mesh->sides[side].twin;
-    if (twin != NONE && side != node) offer(mesh, twin, point_of(mesh, side), node, triangle);
+    if (twin == NONE || side == node) continue;
+    if (node >= mesh->side_count && is_across_door(mesh, side, spot_of(mesh, node))) continue;
+    offer(mesh, twin, point_of(mesh, side), node, triangle);
   }
 
   for (size_t i = mesh->first_landing[triangle]; i != NONE; i = mesh->landings[i].next) {
     size_t end = mesh->landings[i].end;
+    if (is_across_door(mesh, node, ladder_end(mesh, end))) continue;
     offer(mesh, mesh->side_count + (end ^ 1), ladder_end(mesh, end).point, node, triangle);
   }
 }
@@ -214,7 +236,7 @@ static void expand(NavMesh *mesh, size_t node) {
     return;
   }
 
-  NavSpot spot = node == mesh->start_node ? mesh->start : ladder_end(mesh, node - mesh->side_count);
+  NavSpot spot = spot_of(mesh, node);
   for (size_t i = 0; i < spot.triangle_count; i++) cross(mesh, node, spot.triangles[i]);
 }
 

@@ -1,4 +1,5 @@
 import ./geometry { Coordinate, distance }
+import ./level { Blueprint, Door, Ladder }
 import ./route { Move }
 import ./samples { Layout, Terrain, World }
 
@@ -60,6 +61,36 @@ test "a ladder is climbed both ways, and without it there's no way up" {
   down = finder.find(upstairs, west) else panic("there's a ladder")
   expect down.steps[..2] == [step(top.point, 4), step(east.point, 3, :ladder(0))]
   expect bare.find(west, upstairs) is none
+}
+
+// A square room with a door along its diagonal, and a loft that's four meters above it.
+fn split_room(ladders: [Ladder]) -> Level {
+  ground = [at(0, 0), at(40_000, 0), at(40_000, 40_000), at(0, 40_000)]
+  Level.build(Blueprint {
+    vertices: ground[..] + ground[..3].map(corner => Point { ..corner, z: 40_000 }),
+    triangles: [[0, 1, 2], [0, 2, 3], [4, 5, 6]],
+    doors: [Door { name: "door", posts: [0, 2] }],
+    ladders,
+  })
+}
+
+fn links_between(level: Level, from: Point, to: Point) -> List<Move>? {
+  var finder = finder_for(level)
+  (try finder.find(spot(level, from), spot(level, to))).old_route().links()
+}
+
+// By way of the door's middle is just as far, and rounding once made it seem the shorter way.
+test "a walk along a doorway doesn't use the door, even to or from a ladder" {
+  (room, loft) = (split_room([]), at(30_000, 10_000, 40_000))
+  doorway = List.filled_by(41, i => at(1000 * i, 1000 * i))
+  for first in doorway {
+    with_ladder = split_room([Ladder { name: "ladder", bottom: first, top: loft }])
+    for second in doorway {
+      expect links_between(room, first, second) == []
+      expect links_between(with_ladder, second, loft) == [:ladder(0)]
+      expect links_between(with_ladder, loft, second) == [:ladder(0)]
+    }
+  }
 }
 
 // A place to walk to, and the place where the character is after it. They differ for a ladder.
