@@ -1,8 +1,10 @@
-import ./geometry { Triangle, leftness }
+import random
+import ./floor_model
+import ./geometry { distance, leftness }
 import ./level { Blueprint, Door, Ladder }
 import ./old_module { finder_for, spot }
 import ./route { Move }
-import ./samples { Layout, Terrain, World, at, grid, ridge, walk }
+import ./samples { Layout, Terrain, World, at, grid, point_in, ridge, walk }
 
 test "a path may touch a corner or follow a wall, but not cut the corner by a hair" {
   level = Level.build(grid(["..", "#."]))
@@ -82,13 +84,13 @@ test "every old path passes" (seed: u32, terrain: Terrain, layout: Layout) {
 }
 
 // The edges that can't be walked over: those with a door, and those with nothing beyond them.
-fn barriers(level: Level) -> List<(Point, Point)> {
+fn barriers(blueprint: Blueprint) -> List<(Point, Point)> {
   var all = List<(Point, Point)>()
-  for number, Triangle { a, b, c } in level.triangles {
-    open = level.exits[number].filter(exit => exit.door is none)
+  for [a, b, c] in blueprint.triangles {
     for (first, second) in [(a, b), (b, c), (c, a)] {
-      if not open.any(exit => level.blueprint.vertices[exit.right] == first) {
-        all.push((first, second))
+      if blueprint.triangles.count(other => other.has(first) and other.has(second)) == 1
+          or blueprint.doors.any(door => door.posts.has(first) and door.posts.has(second)) {
+        all.push((blueprint.vertices[first], blueprint.vertices[second]))
       }
     }
   }
@@ -98,11 +100,11 @@ fn barriers(level: Level) -> List<(Point, Point)> {
 
 test "on a flat floor, a line passes unless it crosses a wall or a door" (seed: u32) {
   World { level, trips } = World(seed, :skewed)
-  walls = barriers(level)
+  walls = barriers(level.blueprint)
   for (from, _) in trips {
     for (_, to) in trips {
       // For each wall, these are both negative if the line crosses it. A zero may be a touch, which
-      // this model can't judge and the examples above cover.
+      // is left to the next test.
       signs = walls
         .filter(((a, _)) => a.z == from.z)
         .map(
@@ -119,4 +121,82 @@ test "on a flat floor, a line passes unless it crosses a wall or a door" (seed: 
       }
     }
   }
+}
+
+// A point that's near this one, and often on a wall, in a doorway or a hair away from one.
+fn point_near(blueprint: Blueprint, edit rng: random.Rng, here: Point, hovers: Bool) -> Point {
+  var points = List.filled_by(12, _ => point_in(blueprint, edit rng, hovers))
+  for ladder in blueprint.ladders { points.extend([ladder.bottom, ladder.top]) }
+  point = points.filter(other => other != here).min_by(other => distance(here, other)) else here
+  if rng.chance(0.8) { return point }
+
+  // It moves toward zero, so as to stay in range.
+  [x, y, z] =
+    [point.x, point.y, point.z].map(value => value - value.sign() * rng.below(2)) else never
+  Point { x, y, z }
+}
+
+// A character wanders at random, and at each stop tries a walk, every door and every ladder. This
+// returns the routes on which the floor check and the model disagree, and counts the others.
+fn wander(
+  seed: u32,
+  terrain: Terrain,
+  layout: Layout,
+  edit verdicts: Map<(Text, Bool), Int>,
+) -> List<Route> {
+  World { level, trips } = World(seed, terrain, layout)
+  blueprint = level.blueprint
+  var rng = random.new(seed), route = walk([trips[0].0]), disputed = List<Route>()
+  var on = floor_model.triangles_at(blueprint, route.start)
+  for _ in 0..25 {
+    here = route.end()
+    var legs: List<Leg> = [
+      Leg { to: point_near(blueprint, edit rng, here, layout.hovers), move: :walk },
+    ]
+    for door in 0..blueprint.doors.size { legs.push(Leg { to: here, move: :door(door) }) }
+    for number, ladder in blueprint.ladders {
+      to = if here == ladder.top { ladder.bottom } else { ladder.top }
+      legs.push(Leg { to, move: :ladder(number) })
+    }
+
+    var possible = List<(Leg, List<Size>)>()
+    for leg in legs {
+      after = floor_model.follow(blueprint, on, here, leg)
+      longer = Route { ..route, legs: route.legs + [leg] }
+      if passes(level, longer) == after.is_empty() { disputed.push(longer) }
+      kind = match leg.move {
+        :walk => "walk"
+        :door(_) => "door"
+        :ladder(_) => "ladder"
+      }
+
+      verdicts.increment((kind, not after.is_empty()))
+      if not after.is_empty() { possible.push((leg, after)) }
+    }
+
+    if rng.choice(possible) is some((leg, after)) {
+      route.legs.push(leg)
+      on = after
+    }
+  }
+
+  disputed
+}
+
+test "the check agrees with the model, even where a path touches a wall" (
+  seed: u32,
+  terrain: Terrain,
+  layout: Layout,
+) {
+  var verdicts = Map<(Text, Bool), Int>()
+  expect wander(seed, terrain, layout, edit verdicts) == []
+}
+
+test "the wanderer is often let through, and often refused, in each kind of move" {
+  var verdicts = Map<(Text, Bool), Int>()
+  for seed in 0..60 {
+    expect wander(u32(seed), Terrain.all[seed % 3], Layout.numbered(seed), edit verdicts) == []
+  }
+
+  expect verdicts.size == 6 and verdicts.all((_, count) => count > 100)
 }

@@ -177,7 +177,7 @@ fn two_points_in(blueprint: Blueprint, edit rng: random.Rng, hovers: Bool) -> (P
 }
 
 // The point is often on an edge or a vertex. If it hovers, it's often as far off as it can be.
-fn point_in(blueprint: Blueprint, edit rng: random.Rng, hovers: Bool) -> Point {
+pub fn point_in(blueprint: Blueprint, edit rng: random.Rng, hovers: Bool) -> Point {
   corners = blueprint.triangles[rng.below(blueprint.triangles.size)]
   picked = List.filled_by(4, _ => blueprint.vertices[corners[rng.below(3)]])
   parts = picked[..1 << rng.below(3)]
