@@ -104,7 +104,8 @@ spec fn is_reached(level: Level, from: Point, to: Point, triangle: Size, span: S
     and if level.triangles[triangle].holds(to) { span.last.part == span.last.whole }
 }
 
-// Spreads from triangle to triangle over open edges, wherever the line is on both at once.
+// Spreads from triangle to triangle over open edges, wherever the line is on both at once. It only
+// goes forward along the line, so it looks at a triangle again if it finds an earlier way in.
 fn after_walk(level: Level, standing: [Size], from: Point, to: Point) -> List<Size> {
   proved require all_hold(level, standing, from)
   claim all_hold(level, result, to)
@@ -112,34 +113,36 @@ fn after_walk(level: Level, standing: [Size], from: Point, to: Point) -> List<Si
     is_floored_until(level, from, to, Fraction { part: 1, whole: 1 })
   }
 
-  var reached = List<(Size, Span)>(), seen = Set.of(standing)
+  // This has the part of the line that the character can walk on each triangle.
+  var reached = Map<Size, Span>()
   for triangle in standing {
-    invariant every (number, known) in reached { is_reached(level, from, to, number, known) }
+    invariant every number, known in reached { is_reached(level, from, to, number, known) }
 
     span = span_on(level.triangles[triangle], from, to) else panic("the line starts on it")
-    reached.push((triangle, span))
+    reached[triangle] = span
   }
 
-  var arrived = List<Size>()
-  while reached.pop() is some((triangle, span)) {
-    invariant every (number, known) in reached { is_reached(level, from, to, number, known) }
-    invariant all_hold(level, arrived, to)
-    invariant if not arrived.is_empty() {
-      is_floored_until(level, from, to, Fraction { part: 1, whole: 1 })
-    }
+  var pending = copy standing
+  while pending.pop() is some(triangle) {
+    invariant every number, known in reached { is_reached(level, from, to, number, known) }
 
-    if level.triangles[triangle].holds(to) { arrived.push(triangle) }
-
+    span = reached[triangle]
     for exit in level.exits[triangle] {
-      invariant every (number, known) in reached { is_reached(level, from, to, number, known) }
+      invariant every number, known in reached { is_reached(level, from, to, number, known) }
 
-      if exit.door is not none or seen.has(exit.to) { continue }
-      if span_on(level.triangles[exit.to], from, to) is some(next) and next.meets(span) {
-        seen.add(exit.to)
-        reached.push((exit.to, next))
+      if exit.door is not none or is_entered_by(reached, exit.to, span.first) { continue }
+      whole = span_on(level.triangles[exit.to], from, to) else continue
+      if whole.entered_from(span) is some(next)
+          and not is_entered_by(reached, exit.to, next.first) {
+        reached[exit.to] = next
+        pending.push(exit.to)
       }
     }
   }
 
-  arrived
+  reached.keys().filter(triangle => level.triangles[triangle].holds(to))
+}
+
+fn is_entered_by(reached: Map<Size, Span>, triangle: Size, along: Fraction) -> Bool {
+  reached.get(triangle) is some(span) and span.first.is_at_most(along)
 }

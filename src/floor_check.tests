@@ -44,6 +44,29 @@ test "a path can't tunnel through a ridge" {
   expect not passes(level, walk([at(0, 1), at(2, 1)]))
 }
 
+test "a path can't reach a floor above it by a way that doubles back" {
+  // The line runs along a thin wall to its tip at x = 7, and meets another wall at x = 8. Around
+  // the tip, the floor leads back to x = 3, and from there a ramp passes just over both walls.
+  level = Level.build(Blueprint {
+    vertices: [
+      at(0, 0),
+      at(7, 0),
+      at(3, 2),
+      at(8, 0),
+      at(5, -2),
+      at(3, 0),
+      at(2, 0),
+      at(3, 1, 0.04),
+      at(10, 0, 0.04),
+    ],
+    triangles: [[0, 1, 2], [1, 2, 3], [1, 3, 4], [1, 4, 5], [5, 4, 6], [5, 6, 7], [5, 7, 8]],
+  })
+
+  expect passes(level, walk([at(1, 0), at(7, 0), at(3, 0), at(10, 0, 0.04)]))
+  expect not floor_model.allows(level.blueprint, walk([at(1, 0), at(10, 0, 0.04)]))
+  expect not passes(level, walk([at(1, 0), at(10, 0, 0.04)]))
+}
+
 fn via(start: Point, stop: Point, move: Move, after: Point, end: Point) -> Route {
   Route {
     start,

@@ -62,8 +62,15 @@ pub spec fn Span.has(self, along: Fraction) -> Bool {
   in_order(@first, along) and in_order(along, @last)
 }
 
-pub fn Span.meets(self, other: Span) -> Bool {
-  @first.is_at_most(other.last) and other.first.is_at_most(@last)
+// The part of this span that's left for a character who steps into it from `before`. It's none if
+// the two don't meet.
+pub fn Span.entered_from(self, before: Span) -> Span? {
+  first = if @first.is_at_most(before.first) { before.first } else { @first }
+  if first.is_at_most(before.last) and first.is_at_most(@last) {
+    Span { first, last: @last }
+  } else {
+    none
+  }
 }
 
 // Returns none if no point of the line stands on the triangle.
