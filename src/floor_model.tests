@@ -124,3 +124,23 @@ pub fn allows(blueprint: Blueprint, route: Route) -> Bool {
 
   not on.is_empty()
 }
+
+// Whether any route at all joins the two points, with the use of doors and ladders.
+pub fn has_a_way(blueprint: Blueprint, from: Point, to: Point) -> Bool {
+  landings = blueprint.ladders.map(
+    ladder => triangles_at(blueprint, ladder.bottom) + triangles_at(blueprint, ladder.top)
+  )
+
+  var reached = triangles_at(blueprint, from), done = 0
+  while done < reached.size {
+    triangle = reached[done]
+    for (next, _) in neighbors(blueprint, triangle) { reached.push_unique(next) }
+    for ends in landings.filter(ends => ends.has(triangle)) {
+      for next in ends { reached.push_unique(next) }
+    }
+
+    done += 1
+  }
+
+  triangles_at(blueprint, to).any(triangle => reached.has(triangle))
+}

@@ -1,6 +1,12 @@
 // These tests run the real main, and the real C module, on a simulated machine.
-import json
-import server/scenarios { CommandResult, run_command }
+import json { Json }
+import server/scenarios { CommandResult, run_command, write_file }
+import ./floor_model
+import ./geometry { Point }
+import ./level { Blueprint }
+import ./route { Leg, Route }
+import ./samples { Layout, Terrain, World }
+import ./straighten { straighten }
 
 const house: [u8] = embed "../demo/house.json"
 
@@ -108,5 +114,141 @@ test "bad input is refused before anything is printed" with scenarios {
       == refusal(`can't use the trips: "[0].to[0]": must be -100000 to 100000`)
     expect run_command("house").exit_code == 2
     expect run_command("house -", input: "[]") == CommandResult {}
+  })
+}
+
+// The formats, as README.md gives them. A number is written and read by its digits, with no float.
+type Meters = Decimal(4)
+type Position = [Meters; 3]
+
+data Waypoint is Json { at: Position, door: Text?, ladder: Text? }
+
+data Line is Json {
+  trip: Text,
+  path: Text,
+  reason: Text?,
+  old_length: Meters?,
+  new_length: Meters?,
+  floor_check: Map<Text, Text>?,
+  waypoints: List<Waypoint>,
+}
+
+fn written(point: Point) -> Text {
+  "[{Meters.units(point.x)}, {Meters.units(point.y)}, {Meters.units(point.z)}]"
+}
+
+fn level_file(blueprint: Blueprint) -> Text {
+  vertices = blueprint.vertices.map(written).join(",")
+  doors =
+    blueprint.doors.map(door => "\{\"name\": \"{door.name}\", \"edge\": {json.encode(door.posts)}}")
+  ladders = blueprint.ladders.map(
+    ladder => "\{\"name\": \"{ladder.name}\", \"bottom\": {written(ladder.bottom)}, \"top\": {written(ladder.top)}}"
+  )
+
+  "\{\"vertices\": [{vertices}], \"triangles\": {json.encode(blueprint.triangles)}, "
+    + "\"doors\": [{doors.join(",")}], \"ladders\": [{ladders.join(",")}]}"
+}
+
+fn trips_file(trips: [(Point, Point)]) -> Text {
+  entries = List.filled_by(
+    trips.size,
+    i => "\{\"name\": \"{i}\", \"from\": {written(trips[i].0)}, \"to\": {written(trips[i].1)}}",
+  )
+
+  "[{entries.join(",")}]"
+}
+
+// The route that a game would make of the waypoints. A random world's names are all different.
+fn route_in(blueprint: Blueprint, waypoints: [Waypoint]) -> Route? {
+  var legs = List<Leg>()
+  for Waypoint { at, door, ladder } in waypoints {
+    to = Point { x: at[0].units, y: at[1].units, z: at[2].units }
+    legs.push(match (door, ladder) {
+      (none, none) => Leg { to, move: :walk }
+      (some(name), none) => Leg {
+        to,
+        move: :door(try blueprint.doors.find_where(it => it.name == name)),
+      }
+      (none, some(name)) => Leg {
+        to,
+        move: :ladder(try blueprint.ladders.find_where(it => it.name == name)),
+      }
+      else => return none
+    })
+  }
+
+  if legs.first()?.move != :walk { return none }
+  Route { start: legs[0].to, legs: copy legs[1..] }
+}
+
+// In units, and not rounded.
+fn exact_length(route: Route) -> F64 {
+  var total = 0.0, from = route.start
+  for Leg { to, .. } in route.legs {
+    total += F64(to.x - from.x).hypot(F64(to.y - from.y)).hypot(F64(to.z - from.z))
+    from = to
+  }
+
+  total
+}
+
+fn is_length_of(printed: Meters?, route: Route) -> Bool {
+  printed is some(length) and (F64(length.units) - exact_length(route)).abs() < 0.501
+}
+
+fn pauses(route: Route) -> List<Leg> { route.legs.filter(leg => leg.move != :walk) }
+
+fn is_in_middle_of_its_door(blueprint: Blueprint, pause: Leg) -> Bool {
+  :door(number) = pause.move else return true
+  [a, b] = blueprint.doors[number].posts.map(post => blueprint.vertices[post]) else return false
+  (a.x + b.x, a.y + b.y, a.z + b.z) == (2 * pause.to.x, 2 * pause.to.y, 2 * pause.to.z)
+}
+
+test "from the files to the printed lines, every trip keeps rules 1 to 5" (
+  seed: u32,
+  terrain: Terrain,
+  layout: Layout,
+) with scenarios {
+  World { level, trips } = World(seed, terrain, layout)
+  blueprint = level.blueprint
+  with_tool(() => {
+    write_file("world", level_file(blueprint))
+    result = run_command("world -", input: trips_file(trips))
+    lines = result.stdout.lines().map(line => json.decode_strict<Line>(line))
+    expect lines.size == trips.size and result.stderr == ""
+    expect result.exit_code == if lines.any(line => line.path == "none") { 1 } else { 0 }
+
+    var finder = old_module.finder_for(level)
+    for i, (from, to) in trips {
+      line = lines[i]
+      expect line.trip == "{i}"
+      if not floor_model.has_a_way(blueprint, from, to) {
+        expect line.path == "none" and line.reason == "unreachable" and line.waypoints.is_empty()
+        continue
+      }
+
+      found = finder.find(old_module.spot(level, from), old_module.spot(level, to))
+      corridor = found else panic("there's a way")
+      old_route = corridor.old_route()
+      new_route = straighten(level, corridor) else panic("the corridor is whole")
+      route = route_in(blueprint, line.waypoints) else panic("the waypoints make a route")
+
+      expect floor_model.allows(blueprint, route)
+      expect route.start == from and route.end() == to
+      expect pauses(route) == pauses(old_route)
+      expect pauses(route).all(pause => is_in_middle_of_its_door(blueprint, pause))
+      expect is_length_of(line.old_length, old_route) and is_length_of(line.new_length, new_route)
+
+      is_allowed = floor_model.allows(blueprint, new_route)
+      verdicts = [("old", "passed"), ("new", if is_allowed { "passed" } else { "failed" })]
+      expect line.floor_check == Map.of(verdicts, ((path, verdict)) => (Text(path), Text(verdict)))
+
+      is_longer =
+        (line.new_length else panic("it's there")) > (line.old_length else panic("it's there"))
+      reason: Text? = if not is_allowed { "off_floor" } else if is_longer { "longer" } else { none }
+      expect line.reason == reason
+      expect (line.path, route)
+        == if reason is none { ("new", new_route) } else { ("old", old_route) }
+    }
   })
 }
