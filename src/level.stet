@@ -2,6 +2,8 @@
 import ./geometry { Point, Triangle, leftness }
 import ./triangle_index { TriangleIndex }
 
+part proofs/level
+
 // A door stands on the edge between two vertices.
 pub data Door { name: Text, posts: [Size; 2] }
 
@@ -13,6 +15,43 @@ pub data Blueprint {
   triangles: List<[Size; 3]>,
   doors: List<Door> = [],
   ladders: List<Ladder> = [],
+}
+
+// The triangle with this number has just these corners, in one direction or the other.
+spec fn Blueprint.draws(self, number: Int, triangle: Triangle) -> Bool {
+  @triangles.get(number) is some([a, b, c])
+    and @vertices.get(a) == triangle.a
+    and ((@vertices.get(b) == triangle.b and @vertices.get(c) == triangle.c)
+      or (@vertices.get(b) == triangle.c and @vertices.get(c) == triangle.b))
+}
+
+spec fn has_edge(corners: [Size; 3], a: Size, b: Size) -> Bool {
+  [first, second, third] = corners
+  a != b and (a == first or a == second or a == third) and (b == first or b == second or b == third)
+}
+
+spec fn Door.stands_on(self, a: Size, b: Size) -> Bool {
+  (@posts[0] == a and @posts[1] == b) or (@posts[0] == b and @posts[1] == a)
+}
+
+// The edge has the door with this number, or if that's none, no door at all.
+spec fn has_door(doors: [Door], a: Size, b: Size, door: Size?) -> Bool {
+  match door {
+    some(number) => number < doors.size and doors[number].stands_on(a, b)
+    none => every other in doors { not other.stands_on(a, b) }
+  }
+}
+
+// The designer drew a way between these triangles: they share two vertex numbers, and that edge has
+// this door, or none. Every other edge is a wall.
+pub spec fn Blueprint.joins(self, first: Int, second: Int, door: Size?) -> Bool {
+  opaque
+  first != second
+    and @triangles.get(first) is some([a, b, c])
+    and @triangles.get(second) is some(other)
+    and ((has_edge(other, a, b) and has_door(@doors, a, b, door))
+      or (has_edge(other, b, c) and has_door(@doors, b, c, door))
+      or (has_edge(other, c, a) and has_door(@doors, c, a, door)))
 }
 
 // Why a blueprint can't be used. Each number is a position in one of its lists.
@@ -47,8 +86,34 @@ pub type Level {
   pub readonly exits: List<List<Exit>>,  // These are each triangle's exits.
   index: TriangleIndex,
 }
+  // The floor is the designer's triangles, each under its own number, and nothing else.
+  claim @triangles.size == @blueprint.triangles.size
+  claim every number, triangle in @triangles { @blueprint.draws(number, triangle) }
+
+  // The exits are exactly the ways that the designer drew, each with its own door.
+  claim @exits.size == @triangles.size
+  claim are_exits_of(@blueprint, @exits)
+
+pub spec fn are_exits_of(blueprint: Blueprint, exits: [List<Exit>]) -> Bool {
+  (every first, own in exits {
+    every exit in own {
+      exit.to < exits.size and blueprint.joins(first, exit.to, exit.door)
+    }
+  })
+    and every first, own in exits {
+      every second: Size {
+        every door: Size? {
+          if blueprint.joins(first, second, door) {
+            any exit in own { exit.to == second and exit.door == door }
+          }
+        }
+      }
+    }
+}
 
 pub fn Level.build(take blueprint: Blueprint) -> Level {
+  claim if succeeds { result.blueprint == old blueprint }
+
   corners = List.filled_by(blueprint.triangles.size, number => counterclockwise(blueprint, number))
   vertices = blueprint.vertices[..]
   triangles = corners.map(three => Triangle {
@@ -57,7 +122,7 @@ pub fn Level.build(take blueprint: Blueprint) -> Level {
     c: vertices[three[2]],
   })
 
-  exits = link(corners, blueprint.doors)
+  exits = link(blueprint, corners)
   index = TriangleIndex.new(triangles)
   level = Level { blueprint, triangles, exits, index }
 
@@ -77,6 +142,8 @@ pub fn Level.triangles_under(self, point: Point) -> List<Size> {
 }
 
 fn counterclockwise(blueprint: Blueprint, triangle: Size) -> [Size; 3] {
+  claim if succeeds { is_turned(blueprint, triangle, result) }
+
   [a, b, c] = blueprint.triangles[triangle]
   for vertex in [a, b, c] {
     if vertex >= blueprint.vertices.size { fail Flaw.unknown_vertex(triangle, vertex) }
@@ -93,25 +160,97 @@ fn sides(corners: [Size; 3]) -> [(Size, Size); 3] {
 
 // Since all corners go counterclockwise, two neighbors have their shared edge in opposite
 // directions.
-fn link(corners: [[Size; 3]], doors: [Door]) -> List<List<Exit>> {
+fn link(blueprint: Blueprint, corners: [[Size; 3]]) -> List<List<Exit>> {
+  proved require corners.size == blueprint.triangles.size
+  proved require every number, three in corners { is_turned(blueprint, number, three) }
+  claim if succeeds {
+    result.size == corners.size and are_exits_of(blueprint, result)
+  }
+
+  owners = owners_of_sides(corners)
+  doorways = doors_on_sides(blueprint.doors, owners)
+  exits = corners.map(three => exits_from(three, owners, doorways))
+  prove every first, own in exits {
+    every second: Size {
+      every door: Size? {
+        if blueprint.joins(first, second, door) {
+          any exit in own { exit.to == second and exit.door == door }
+        }
+      }
+    }
+  } by {
+    joined_by_a_side(blueprint, corners, owners, doorways, first, second, door)
+  }
+
+  exits
+}
+
+fn owners_of_sides(corners: [[Size; 3]]) -> Map<(Size, Size), Size> {
+  claim if succeeds { are_owners(corners, result) }
+
   var owners = Map<(Size, Size), Size>()
   for triangle, three in corners {
-    for side in sides(three) {
+    invariant are_owners(corners[..triangle], owners)
+
+    spec before = owners
+    for i, side in sides(three) {
+      invariant every known, owner in before { owners.get(known) == owner }
+      invariant every done in 0..i { owners.get(sides(three)[done]) == triangle }
+      invariant every known, owner in owners {
+        owner <= triangle and has_side(corners[owner], known)
+      }
+
       if owners.get(side) is some(first) { fail Flaw.overlap(first, triangle) }
       owners[side] = triangle
     }
   }
 
+  owners
+}
+
+fn doors_on_sides(doors: [Door], owners: Map<(Size, Size), Size>) -> Map<(Size, Size), Size> {
+  claim if succeeds { are_doorways(doors, result) }
+
   var doorways = Map<(Size, Size), Size>()
   for number, door in doors {
-    for side in [(door.posts[0], door.posts[1]), (door.posts[1], door.posts[0])] {
+    invariant are_doorways(doors[..number], doorways)
+
+    both_ways = [(door.posts[0], door.posts[1]), (door.posts[1], door.posts[0])]
+    spec before = doorways
+    for i, side in both_ways {
+      invariant every known, owner in before { doorways.get(known) == owner }
+      invariant every done in 0..i { doorways.get(both_ways[done]) == number }
+      invariant every known, owner in doorways {
+        owner <= number and doors[owner].stands_on(known.0, known.1)
+      }
+
       if not owners.has(side) { fail Flaw.misplaced_door(number) }
       if doorways.get(side) is some(first) { fail Flaw.shared_doorway(first, number) }
       doorways[side] = number
     }
   }
 
-  corners.map(three => sides(three).filter_map(((right, left)) => {
+  doorways
+}
+
+fn exits_from(
+  corners: [Size; 3],
+  owners: Map<(Size, Size), Size>,
+  doorways: Map<(Size, Size), Size>,
+) -> List<Exit> {
+  claim every exit in result {
+    has_side(corners, (exit.right, exit.left))
+      and owners.get((exit.left, exit.right)) == exit.to
+      and exit.door == doorways.get((exit.right, exit.left))
+  }
+
+  claim every side: (Size, Size) {
+    if has_side(corners, side) and owners.has((side.1, side.0)) {
+      any exit in result { (exit.right, exit.left) == side }
+    }
+  }
+
+  sides(corners).filter_map(((right, left)) => {
     Exit { to: try owners.get((left, right)), left, right, door: doorways.get((right, left)) }
-  }))
+  })
 }
