@@ -94,6 +94,8 @@ pub type Level {
   claim @exits.size == @triangles.size
   claim are_exits_of(@blueprint, @exits)
 
+  claim @index.covers(@triangles)
+
 pub spec fn are_exits_of(blueprint: Blueprint, exits: [List<Exit>]) -> Bool {
   (every first, own in exits {
     every exit in own {
@@ -138,6 +140,11 @@ pub fn Level.build(take blueprint: Blueprint) -> Level {
 
 // Returns the triangles that a character at this point is standing on.
 pub fn Level.triangles_under(self, point: Point) -> List<Size> {
+  claim every number in result { number < @triangles.size and @triangles[number].holds(point) }
+  claim every number, triangle in @triangles {
+    if triangle.holds(point) { result.has(number) }
+  }
+
   @index.near(point).filter(number => @triangles[number].holds(point))
 }
 

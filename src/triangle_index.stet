@@ -1,5 +1,7 @@
 // Finds the triangles that a point stands on, without trying them all.
-import ./geometry { Point, Triangle, height_tolerance }
+import ./geometry { Point, Triangle, height_tolerance, leftness }
+
+part proofs/triangle_index
 
 data Bounds { low: [Int; 3], high: [Int; 3] }
 
@@ -20,6 +22,8 @@ fn Bounds.around(triangle: Triangle) -> Bounds {
 }
 
 fn Bounds.include(edit self, other: Bounds) {
+  claim @encloses(old self) and @encloses(other)
+
   for axis in 0..3 {
     @low[axis] = min(@low[axis], other.low[axis])
     @high[axis] = max(@high[axis], other.high[axis])
@@ -38,18 +42,53 @@ data Node { bounds: Bounds, end: Size, triangle: Size? }
 
 pub type TriangleIndex { nodes: List<Node> }
 
+// A search for this point comes upon the triangle with this number.
+pub spec fn TriangleIndex.finds(self, number: Int, point: Point) -> Bool {
+  opaque
+  any leaf in 0..@nodes.size { is_way_to(@nodes, 0, leaf, number, point) }
+}
+
+pub spec fn TriangleIndex.covers(self, triangles: [Triangle]) -> Bool {
+  every number, triangle in triangles {
+    every point: Point {
+      if triangle.holds(point) { @finds(number, point) }
+    }
+  }
+}
+
 pub fn TriangleIndex.new(triangles: [Triangle]) -> TriangleIndex {
+  claim result.covers(triangles)
+
   var leaves = List.filled_by(triangles.size, number => (number, Bounds.around(triangles[number])))
   var index = TriangleIndex { nodes: [] }
+  spec all = leaves
   if not leaves.is_empty() { index.add_tree(edit leaves) }
+  prove every number, triangle in triangles {
+    every point: Point {
+      if triangle.holds(point) { index.finds(number, point) }
+    }
+  } by {
+    bounds_have_held_points(triangle, point)
+    prove all[number].0 == number and all[number].1.has(point)
+    prove has_leaf(index.nodes, 0, all[number].0, all[number].1)
+  }
+
   index
 }
 
 fn TriangleIndex.add_tree(edit self, edit leaves: [(Int, Bounds)]) {
   require not leaves.is_empty()
+  claim @nodes.size == old @nodes.size + 2 * leaves.size - 1
+  claim every i, node in old @nodes { @nodes[i] == node }
+  claim every i in old @nodes.size..@nodes.size { @nodes[i].end <= @nodes.size }
+  claim every (number, leaf) in old leaves { has_leaf(@nodes, old @nodes.size, number, leaf) }
 
   var bounds = leaves[0].1
-  for (_, leaf) in leaves { bounds.include(leaf) }
+  for i, (_, leaf) in leaves {
+    invariant every done in 0..i { bounds.encloses(leaves[done].1) }
+
+    bounds.include(leaf)
+  }
 
   end = @nodes.size + 2 * leaves.size - 1
   @nodes.push(Node { bounds, end, triangle: if leaves.size == 1 { leaves[0].0 } else { none } })
@@ -64,14 +103,40 @@ fn TriangleIndex.add_tree(edit self, edit leaves: [(Int, Bounds)]) {
 
   leaves.sort_by_int(((_, leaf)) => leaf.low[longest] + leaf.high[longest])
   half = leaves.size / 2
+  spec sorted = leaves
+  spec root = @nodes.size - 1
+  prove every (_, leaf) in sorted { bounds.encloses(leaf) }
   @add_tree(edit leaves[..half])
+  spec with_left = @nodes
+  prove leaves[half..] == sorted[half..]
   @add_tree(edit leaves[half..])
+  prove every i, (number, leaf) in sorted { has_leaf(@nodes, root, number, leaf) } by {
+    if i < half {
+      prove sorted[..half][i] == (number, leaf)
+      leaf_stays(with_left, @nodes, root + 1, number, leaf)
+      leaf_is_under(@nodes, root, root + 1, number, leaf)
+    } else {
+      prove sorted[half..][i - half] == (number, leaf)
+      leaf_is_under(@nodes, root, with_left.size, number, leaf)
+    }
+  }
 }
 
 // Returns the numbers of all the triangles that hold the point, and perhaps of a few others.
 pub fn TriangleIndex.near(self, point: Point) -> List<Size> {
+  claim every number: Size {
+    if @finds(number, point) { result.has(number) }
+  }
+
   var found = List<Size>(), at = 0
   while @nodes.get(at) is some(node) {
+    invariant at >= 0
+    invariant every leaf in 0..min(at, @nodes.size) {
+      if @nodes[leaf].triangle is some(number) and is_way_to(@nodes, 0, leaf, number, point) {
+        found.has(number)
+      }
+    }
+
     if not node.bounds.has(point) {
       at = node.end
       continue

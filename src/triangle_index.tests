@@ -1,5 +1,3 @@
-import ./geometry { leftness }
-
 // There are few of these, so triangles often touch and overlap.
 type Small = Int where 0 <= it <= 5
 type Sketch = (Small, Small, Small)
