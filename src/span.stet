@@ -75,32 +75,30 @@ pub fn Span.entered_from(self, before: Span) -> Span? {
 
 // Returns none if no point of the line stands on the triangle.
 pub fn span_on(triangle: Triangle, from: Point, to: Point) -> Span? {
-  claim if result is some(span) {
-    every along: Fraction {
-      if span.has(along) { is_on(triangle, from, to, along) }
-    }
+  claim every along: Fraction {
+    is_on(triangle, from, to, along) == (result is some(span) and span.has(along))
   }
 
+  claim if result is some(span) { in_order(span.first, span.last) }
   claim if result is some(span) and triangle.holds(from) { span.first.part == 0 }
   claim if result is some(span) and triangle.holds(to) { span.last.part == span.last.whole }
 
   at_start = triangle.margins(from)
   at_end = triangle.margins(to)
+  prove every along: Fraction {
+    is_on(triangle, from, to, along)
+      == every face in 0..5 { blend(at_start[face], at_end[face], along) >= 0 }
+  } by {
+    margins_blend(triangle, from, to, along)
+  }
+
   var span = Span { first: Fraction { part: 0, whole: 1 }, last: Fraction { part: 1, whole: 1 } }
   for face in 0..5 {
     invariant every along: Fraction {
-      if span.has(along) {
-        every done in 0..face { blend(at_start[done], at_end[done], along) >= 0 }
-      }
+      span.has(along) == every done in 0..face { blend(at_start[done], at_end[done], along) >= 0 }
     }
 
     span = try span.clipped(at_start[face], at_end[face])
-  }
-
-  prove every along: Fraction {
-    if span.has(along) { is_on(triangle, from, to, along) }
-  } by {
-    margins_blend(triangle, from, to, along)
   }
 
   if span.first.is_at_most(span.last) { span } else { none }
@@ -108,10 +106,9 @@ pub fn span_on(triangle: Triangle, from: Point, to: Point) -> Span? {
 
 // Cuts off the part where a margin is negative, given its values at the two ends of the line.
 fn Span.clipped(self, at_start: i128, at_end: i128) -> Span? {
-  claim if result is some(span) {
-    every along: Fraction {
-      if span.has(along) { @has(along) and blend(at_start, at_end, along) >= 0 }
-    }
+  claim every along: Fraction {
+    (result is some(span) and span.has(along))
+      == (@has(along) and blend(at_start, at_end, along) >= 0)
   }
 
   claim if result is some(span) and at_start >= 0 { span.first == @first }

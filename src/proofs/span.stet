@@ -12,14 +12,12 @@ pub proof fn order_is_transitive(a: Fraction, b: Fraction, c: Fraction) {
 
 // A margin changes at a steady rate along a line.
 proof fn margins_blend(triangle: Triangle, from: Point, to: Point, along: Fraction) {
-  claim if every face in 0..5 {
+  claim is_on(triangle, from, to, along) == every face in 0..5 {
     blend(triangle.margins(from)[face], triangle.margins(to)[face], along) >= 0
-  } {
-    is_on(triangle, from, to, along)
   }
 }
 
 pub proof fn held_point_is_on(triangle: Triangle, point: Point) {
   about is_point_on(triangle, point)
-  claim if triangle.holds(point) { is_point_on(triangle, point) }
+  claim triangle.holds(point) == is_point_on(triangle, point)
 }
