@@ -4,6 +4,7 @@ import ./floor_check
 import ./input { Trip }
 import ./level { Level }
 import ./route { Route }
+import ./walkable { never_leaves_floor }
 
 // Why a new path gave way.
 pub type Rejection = broken_corridor | wrong_endpoints | wrong_links | off_floor | longer
@@ -32,7 +33,7 @@ pub fn choose(level: Level, trip: Trip, old_route: Route, new_route: Route?) -> 
     is_safe(level, trip, route) and is_no_worse(route, old_route)
   }
 
-  claim if result.route is some(route) { floor_check.never_leaves_floor(level, route) }
+  claim if result.route is some(route) { never_leaves_floor(level, route) }
 
   // A good new path is always used. Any other gives way to the old one, if that's safe.
   claim if new_route is some(route)

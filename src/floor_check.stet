@@ -4,61 +4,27 @@
 // It keeps the triangles that the character may be standing on, and not just its position. So a
 // waypoint on a thin wall, or where two rooms touch at a corner, is no way to the other side.
 import ./geometry { Point }
-import ./level { Level }
+import ./level { Exit, Level }
 import ./route { Leg, Route }
-import ./span { Fraction, Span, in_order, is_on, is_point_on, span_on }
-
-spec fn is_on_floor(level: Level, point: Point) -> Bool {
-  any triangle in level.triangles { is_point_on(triangle, point) }
+import ./span { Fraction, Span, ends_of_line, in_order, span_on }
+import ./walkable {
+  Footing, Line, Trail, can_move, can_reach, can_stay, can_walk, has_floor, is_step, is_walkable,
+  line_end, line_start, never_leaves_floor, position_before, stands, walk_goes_on,
+  walkable_stays_on_floor,
 }
 
-// Every point of the line, as far as `end`, is on some triangle.
-spec fn is_floored_until(level: Level, from: Point, to: Point, end: Fraction) -> Bool {
-  every along: Fraction {
-    if in_order(along, end) {
-      any triangle in level.triangles { is_on(triangle, from, to, along) }
-    }
-  }
-}
-
-spec fn is_possible(level: Level, from: Point, leg: Leg) -> Bool {
-  is_on_floor(level, leg.to) and match leg.move {
-    :walk => is_floored_until(level, from, leg.to, Fraction { part: 1, whole: 1 })
-    :door(_) => leg.to == from
-    :ladder(number) => level.blueprint.ladders.get(number) is some(ladder)
-      and ((from, leg.to) == (ladder.bottom, ladder.top)
-        or (from, leg.to) == (ladder.top, ladder.bottom))
-  }
-}
-
-// The character is on the floor at every moment, except while it climbs one of the level's ladders.
-pub spec fn never_leaves_floor(level: Level, route: Route) -> Bool {
-  is_on_floor(level, route.start)
-    and every i, leg in route.legs { is_possible(level, position_before(route, i), leg) }
-}
-
-spec fn position_before(route: Route, leg: Int) -> Point {
-  if route.legs.get(leg - 1) is some(previous) { previous.to } else { route.start }
-}
-
-spec fn all_hold(level: Level, triangles: [Size], point: Point) -> Bool {
-  every number in triangles {
-    number < level.triangles.size and level.triangles[number].holds(point)
-  }
-}
+part proofs/floor_check
 
 pub fn passes(level: Level, route: Route) -> Bool {
-  claim if result { never_leaves_floor(level, route) }
+  // It refuses every route that breaks rule 1, and no other.
+  claim result == is_walkable(level, route)
+  claim if result { never_leaves_floor(level, route) } by { walkable_stays_on_floor(level, route) }
 
   var standing = level.triangles_under(route.start), from = route.start
   for i, leg in route.legs {
-    invariant from == position_before(route, i) and all_hold(level, standing, from)
-
-    // The character is still standing somewhere only if every leg so far was possible.
-    invariant if not standing.is_empty() {
-      is_on_floor(level, route.start) and every done in 0..i {
-        is_possible(level, position_before(route, done), route.legs[done])
-      }
+    invariant from == position_before(route, i) and all_stand(level, standing, from)
+    invariant every triangle: Size {
+      standing.has(triangle) == can_reach(level, route, i, triangle)
     }
 
     standing = after_leg(level, standing, from, leg)
@@ -70,14 +36,16 @@ pub fn passes(level: Level, route: Route) -> Bool {
 
 // Returns the triangles that the character is on after the leg, and none if it can't be done.
 fn after_leg(level: Level, standing: [Size], from: Point, leg: Leg) -> List<Size> {
-  proved require all_hold(level, standing, from)
-  claim all_hold(level, result, leg.to)
-  claim if not result.is_empty() { not standing.is_empty() and is_possible(level, from, leg) }
+  proved require all_stand(level, standing, from)
+  claim all_stand(level, result, leg.to)
+  claim every after: Size {
+    result.has(after) == any before in standing { can_move(level, before, from, leg, after) }
+  }
 
   if standing.is_empty() { return [] }
 
   match leg.move {
-    :walk => after_walk(level, standing, from, leg.to)
+    :walk => after_walk(level, standing, Line { from, to: leg.to })
     :door(door) => if leg.to == from { after_door(level, standing, door, from) } else { [] }
     :ladder(number) => {
       ladder = level.blueprint.ladders.get(number) else return []
@@ -89,58 +57,126 @@ fn after_leg(level: Level, standing: [Size], from: Point, leg: Leg) -> List<Size
 }
 
 fn after_door(level: Level, standing: [Size], door: Size, doorway: Point) -> List<Size> {
-  claim all_hold(level, result, doorway)
-
-  standing
-    .flat_map(triangle => level.exits[triangle].filter(exit => exit.door == door))
-    .map(exit => exit.to)
-    .filter(triangle => level.triangles[triangle].holds(doorway))
-}
-
-// The line has floor under it from its start to the end of this triangle's span.
-spec fn is_reached(level: Level, from: Point, to: Point, triangle: Size, span: Span) -> Bool {
-  triangle < level.triangles.size
-    and is_floored_until(level, from, to, span.last)
-    and if level.triangles[triangle].holds(to) { span.last.part == span.last.whole }
-}
-
-// Spreads from triangle to triangle over open edges, wherever the line is on both at once. It only
-// goes forward along the line, so it looks at a triangle again if it finds an earlier way in.
-fn after_walk(level: Level, standing: [Size], from: Point, to: Point) -> List<Size> {
-  proved require all_hold(level, standing, from)
-  claim all_hold(level, result, to)
-  claim if not result.is_empty() {
-    is_floored_until(level, from, to, Fraction { part: 1, whole: 1 })
+  claim every after: Size {
+    result.has(after)
+      == (stands(level, after, doorway)
+        and any before in standing { level.blueprint.joins(before, after, door) })
   }
 
-  // This has the part of the line that the character can walk on each triangle.
-  var reached = Map<Size, Span>()
-  for triangle in standing {
-    invariant every number, known in reached { is_reached(level, from, to, number, known) }
+  exits = standing.flat_map(triangle => level.exits[triangle].filter(exit => exit.door == door))
+  beyond = exits.map(exit => exit.to)
+  prove every before in standing {
+    every exit in level.exits[before] {
+      if exit.door == door { exits.has(exit) and beyond.has(exit.to) }
+    }
+  }
 
-    span = span_on(level.triangles[triangle], from, to) else panic("the line starts on it")
+  beyond.filter(triangle => level.triangles[triangle].holds(doorway))
+}
+
+fn after_walk(level: Level, standing: [Size], line: Line) -> List<Size> {
+  proved require all_stand(level, standing, line.from)
+  claim every after: Size {
+    result.has(after)
+      == (stands(level, after, line.to) and can_get_to(level, standing, line, after, line_end))
+  }
+
+  reached = spread(level, standing, line)
+  prove every after: Size {
+    if stands(level, after, line.to) {
+      reached.has(after) == can_get_to(level, standing, line, after, line_end)
+    }
+  } by {
+    ends_of_line(level.triangles[after], line.from, line.to, line_end)
+    reached_is_exact(level, standing, line, reached, after, line_end)
+  }
+
+  reached.keys().filter(triangle => level.triangles[triangle].holds(line.to))
+}
+
+// Returns the part of the line that the character can walk on each triangle.
+//
+// It spreads from triangle to triangle over open edges, wherever the line is on both at once. It
+// only goes forward along the line, so it looks at a triangle again if it finds an earlier way in.
+fn spread(level: Level, standing: [Size], line: Line) -> Map<Size, Span> {
+  proved require all_stand(level, standing, line.from)
+  claim every triangle, span in result { is_reached(level, standing, line, triangle, span) }
+  claim every triangle, span in result { is_followed(level, line, result, triangle, span) }
+  claim every triangle in standing { is_entered_by(result, triangle, line_start) }
+
+  var reached = Map<Size, Span>()
+  for i, triangle in standing {
+    invariant every number, known in reached { is_reached(level, standing, line, number, known) }
+    invariant every number, _ in reached { standing.has(number) }
+    invariant every done in 0..i { is_entered_by(reached, standing[done], line_start) }
+
+    span = span_on(level.triangles[triangle], line.from, line.to) else panic("it starts there")
+    proof start_is_reached(level, standing, line, triangle, span)
     reached[triangle] = span
   }
 
   var pending = copy standing
   while pending.pop() is some(triangle) {
-    invariant every number, known in reached { is_reached(level, from, to, number, known) }
+    invariant every number, known in reached { is_reached(level, standing, line, number, known) }
+    invariant every number in standing { is_entered_by(reached, number, line_start) }
+    invariant every number, known in reached {
+      pending.has(number) or is_followed(level, line, reached, number, known)
+    }
 
     span = reached[triangle]
-    for exit in level.exits[triangle] {
-      invariant every number, known in reached { is_reached(level, from, to, number, known) }
+    spec before = reached
+    spec waiting = pending
+    for i, exit in level.exits[triangle] {
+      invariant every number, known in reached { is_reached(level, standing, line, number, known) }
+      invariant only_grew(before, reached)
+      invariant every number in waiting { pending.has(number) }
+      invariant every number, known in reached {
+        pending.has(number) or before.get(number) == known
+      }
 
-      if exit.door is not none or is_entered_by(reached, exit.to, span.first) { continue }
-      whole = span_on(level.triangles[exit.to], from, to) else continue
-      if whole.entered_from(span) is some(next)
-          and not is_entered_by(reached, exit.to, next.first) {
+      invariant are_crossed(level, line, reached, span, level.exits[triangle][..i])
+
+      if exit.door is none and earlier_way_in(level, line, reached, span, exit.to) is some(next) {
+        proof neighbor_is_reached(level, standing, line, triangle, span, exit.to, next)
+        spec was = reached
         reached[exit.to] = next
         pending.push(exit.to)
+        proof crossings_last(level, line, was, reached)
+        prove is_crossed(level, line, reached, span, exit.to)
       }
     }
+
+    proof crossings_last(level, line, before, reached)
+    prove is_followed(level, line, reached, triangle, span)
   }
 
-  reached.keys().filter(triangle => level.triangles[triangle].holds(to))
+  reached
+}
+
+// Returns the neighbor's part of the line, if a character on `span` can enter it sooner than was
+// known.
+fn earlier_way_in(
+  level: Level,
+  line: Line,
+  reached: Map<Size, Span>,
+  span: Span,
+  neighbor: Size,
+) -> Span? {
+  claim if result is some(next) {
+    is_rest_on(level, line, neighbor, next)
+      and span.has(next.first)
+      and not has_entered(reached, neighbor, next.first)
+      and every along: Fraction {
+        if span.has(along) and has_floor(level, line, neighbor, along) { next.has(along) }
+      }
+  } else {
+    is_crossed(level, line, reached, span, neighbor)
+  }
+
+  if is_entered_by(reached, neighbor, span.first) { return none }
+  whole = try span_on(level.triangles[neighbor], line.from, line.to)
+  next = try whole.entered_from(span)
+  if is_entered_by(reached, neighbor, next.first) { none } else { next }
 }
 
 fn is_entered_by(reached: Map<Size, Span>, triangle: Size, along: Fraction) -> Bool {

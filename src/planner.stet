@@ -1,11 +1,12 @@
 // Takes one trip from its endpoints to a path.
 import ./choice { Choice, choose }
-import ./floor_check { never_leaves_floor }
+
 import ./input { Trip }
 import ./level { Level }
 import ./old_module { Finder, spot }
 import ./route { Route }
 import ./straighten { straighten }
+import ./walkable { never_leaves_floor }
 
 pub type Obstacle = start_off_floor | end_off_floor | unreachable
 

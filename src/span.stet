@@ -80,7 +80,10 @@ pub fn span_on(triangle: Triangle, from: Point, to: Point) -> Span? {
   }
 
   claim if result is some(span) { in_order(span.first, span.last) }
-  claim if result is some(span) and triangle.holds(from) { span.first.part == 0 }
+  claim if result is some(span) and triangle.holds(from) {
+    span.first == Fraction { part: 0, whole: 1 }
+  }
+
   claim if result is some(span) and triangle.holds(to) { span.last.part == span.last.whole }
 
   at_start = triangle.margins(from)

@@ -21,3 +21,10 @@ pub proof fn held_point_is_on(triangle: Triangle, point: Point) {
   about is_point_on(triangle, point)
   claim triangle.holds(point) == is_point_on(triangle, point)
 }
+
+pub proof fn ends_of_line(triangle: Triangle, from: Point, to: Point, along: Fraction) {
+  claim if along.part == 0 { is_on(triangle, from, to, along) == triangle.holds(from) }
+  claim if along.part == along.whole { is_on(triangle, from, to, along) == triangle.holds(to) }
+
+  margins_blend(triangle, from, to, along)
+}
