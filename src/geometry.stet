@@ -1,6 +1,8 @@
 // Points in a level. They're whole numbers, so every question about where one lies has an exact
 // answer.
 
+part proofs/geometry
+
 // A unit is a tenth of a millimeter. Input is in whole millimeters, so the midpoint of an edge is a
 // whole number of units too.
 pub const units_per_millimeter = 10
@@ -25,6 +27,19 @@ pub const height_tolerance = 50 * units_per_millimeter
 
 // Seen from above, the corners go counterclockwise.
 pub data Triangle { a: Point, b: Point, c: Point } where leftness(a, b, c) > 0
+
+// The triangle has an edge between these points, and lies to its left.
+pub spec fn Triangle.has_side(self, from: Point, to: Point) -> Bool {
+  (from, to) == (@a, @b) or (from, to) == (@b, @c) or (from, to) == (@c, @a)
+}
+
+// Seen from above, the point is on the edge. It's within the tolerance of the ends' heights too.
+pub spec fn is_on_edge(from: Point, to: Point, point: Point) -> Bool {
+  leftness(from, to, point) == 0
+    and min(from.x, to.x) <= point.x <= max(from.x, to.x)
+    and min(from.y, to.y) <= point.y <= max(from.y, to.y)
+    and min(from.z, to.z) - height_tolerance <= point.z <= max(from.z, to.z) + height_tolerance
+}
 
 // How far the point is above the triangle's plane, times twice the triangle's area.
 fn Triangle.scaled_height(self, point: Point) -> i128 {

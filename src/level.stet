@@ -94,7 +94,27 @@ pub type Level {
   claim @exits.size == @triangles.size
   claim are_exits_of(@blueprint, @exits)
 
+  // An exit's two triangles lie on either side of its edge, so they only meet there.
+  claim every first, own in @exits {
+    every exit in own { is_between(@blueprint, @triangles, first, exit) }
+  }
+
   claim @index.covers(@triangles)
+
+pub spec fn is_between(
+  blueprint: Blueprint,
+  triangles: [Triangle],
+  first: Int,
+  exit: Exit,
+) -> Bool {
+  blueprint.vertices.get(exit.left) is some(left)
+    and blueprint.vertices.get(exit.right) is some(right)
+    and triangles.get(first) is some(before)
+    and before.has_side(right, left)
+    and triangles.get(exit.to) is some(after)
+    and after.has_side(left, right)
+    and has_door(blueprint.doors, exit.left, exit.right, exit.door)
+}
 
 pub spec fn are_exits_of(blueprint: Blueprint, exits: [List<Exit>]) -> Bool {
   (every first, own in exits {
@@ -172,6 +192,16 @@ fn link(blueprint: Blueprint, corners: [[Size; 3]]) -> List<List<Exit>> {
   proved require every number, three in corners { is_turned(blueprint, number, three) }
   claim if succeeds {
     result.size == corners.size and are_exits_of(blueprint, result)
+  }
+
+  claim if succeeds {
+    every first, own in result {
+      every exit in own {
+        has_side(corners[first], (exit.right, exit.left))
+          and has_side(corners[exit.to], (exit.left, exit.right))
+          and has_door(blueprint.doors, exit.left, exit.right, exit.door)
+      }
+    }
   }
 
   owners = owners_of_sides(corners)

@@ -1,5 +1,5 @@
 // Finds the triangles that a point stands on, without trying them all.
-import ./geometry { Point, Triangle, height_tolerance, leftness }
+import ./geometry { Point, Triangle, height_tolerance, leftness, mean_is_between }
 
 part proofs/triangle_index
 

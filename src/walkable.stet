@@ -1,7 +1,7 @@
 // What rule 1 means, in terms of the designer's blueprint. Nothing here runs: the floor check is
 // proved to accept just the routes that this allows.
-import ./geometry { Point }
-import ./level { Level }
+import ./geometry { Point, is_on_edge, meet_on_edge }
+import ./level { Blueprint, Level, is_between }
 import ./route { Leg, Route }
 import ./span { Fraction, ends_of_line, in_order, is_on, is_point_on }
 
@@ -111,15 +111,23 @@ spec fn is_floored_until(level: Level, from: Point, to: Point, end: Fraction) ->
   }
 }
 
+spec fn is_in_doorway(blueprint: Blueprint, door: Size, point: Point) -> Bool {
+  blueprint.doors.get(door) is some(own)
+    and blueprint.vertices.get(own.posts[0]) is some(first)
+    and blueprint.vertices.get(own.posts[1]) is some(second)
+    and is_on_edge(first, second, point)
+}
+
 spec fn is_possible(level: Level, from: Point, leg: Leg) -> Bool {
   is_on_floor(level, leg.to) and match leg.move {
     :walk => is_floored_until(level, from, leg.to, line_end)
-    :door(_) => leg.to == from
+    :door(number) => leg.to == from and is_in_doorway(level.blueprint, number, from)
     :ladder(number) => is_climb(level, number, from, leg.to)
   }
 }
 
 // The character is on the floor at every moment, except while it climbs one of the level's ladders.
+// It only pauses for a door while it's in that doorway.
 pub spec fn never_leaves_floor(level: Level, route: Route) -> Bool {
   is_on_floor(level, route.start)
     and every i, leg in route.legs { is_possible(level, position_before(route, i), leg) }

@@ -67,11 +67,3 @@ proof fn bounds_have_held_points(triangle: Triangle, point: Point) {
     mean_is_between(weights.0, weights.1, weights.2, a.z, b.z, c.z, point.z, height_tolerance)
   }
 }
-
-proof fn mean_is_between(u: Int, v: Int, w: Int, a: Int, b: Int, c: Int, mean: Int, slack: Int) {
-  require u >= 0 and v >= 0 and w >= 0 and u + v + w > 0
-  require -(u + v + w) * slack
-    <= u * (mean - a) + v * (mean - b) + w * (mean - c)
-    <= (u + v + w) * slack
-  claim min(a, min(b, c)) - slack <= mean <= max(a, max(b, c)) + slack
-}

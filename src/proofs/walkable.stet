@@ -46,6 +46,17 @@ proof fn move_is_possible(level: Level, before: Int, from: Point, leg: Leg, afte
   require stands(level, before, from) and can_move(level, before, from, leg, after)
   claim is_possible(level, from, leg)
 
+  if leg.move is :door(door) {
+    prove every exit in level.exits[before] {
+      if exit.to == after and exit.door == door { is_in_doorway(level.blueprint, door, from) }
+    } by {
+      prove is_between(level.blueprint, level.triangles, before, exit)
+      (left, right) = (level.blueprint.vertices[exit.left], level.blueprint.vertices[exit.right])
+      meet_on_edge(level.triangles[before], level.triangles[after], right, left, from)
+      meet_on_edge(level.triangles[after], level.triangles[before], left, right, from)
+    }
+  }
+
   if leg.move == :walk {
     line = Line { from, to: leg.to }
     start = Footing { triangle: before, along: line_start }
