@@ -3,8 +3,8 @@
 import ./floor_check
 import ./input { Trip }
 import ./level { Level }
-import ./route { Route }
-import ./walkable { never_leaves_floor }
+import ./route { Route, pauses_in }
+import ./walkable { is_walkable, never_leaves_floor }
 
 // Why a new path gave way.
 pub type Rejection = broken_corridor | wrong_endpoints | wrong_links | off_floor | longer
@@ -18,13 +18,21 @@ pub data Choice {
   new_measures: Measures?,
 }
 
-// The route goes where it was asked to, and passes the floor check.
-spec fn is_safe(level: Level, trip: Trip, route: Route) -> Bool {
-  route.start == trip.from and route.end() == trip.to and floor_check.passes(level, route)
+// Rules 1 and 2: the route goes where it was asked to, and a character can follow it.
+pub spec fn is_safe(level: Level, trip: Trip, route: Route) -> Bool {
+  route.runs_between(trip.from, trip.to) and is_walkable(level, route)
+}
+
+spec fn has_same_links(route: Route, old_route: Route) -> Bool {
+  pauses_in(route.legs).map(leg => leg.move) == pauses_in(old_route.legs).map(leg => leg.move)
 }
 
 spec fn is_no_worse(route: Route, old_route: Route) -> Bool {
-  route.links() == old_route.links() and route.length() <= old_route.length()
+  has_same_links(route, old_route) and route.length() <= old_route.length()
+}
+
+pub spec fn Measures.are_of(self, level: Level, route: Route) -> Bool {
+  @length == route.length() and @is_on_floor == is_walkable(level, route)
 }
 
 pub fn choose(level: Level, trip: Trip, old_route: Route, new_route: Route?) -> Choice {
@@ -43,6 +51,23 @@ pub fn choose(level: Level, trip: Trip, old_route: Route, new_route: Route?) -> 
   } else {
     result.rejection is not none
       and result.route == if is_safe(level, trip, old_route) { old_route } else { none }
+  }
+
+  // The reason that's given is true.
+  claim match result.rejection {
+    none => true
+    :broken_corridor => new_route is none
+    :wrong_endpoints => new_route is some(route) and not route.runs_between(trip.from, trip.to)
+    :wrong_links => new_route is some(route) and not has_same_links(route, old_route)
+    :off_floor => new_route is some(route) and not is_walkable(level, route)
+    :longer => new_route is some(route) and route.length() > old_route.length()
+  }
+
+  // Each path is reported with its own length and its own verdict.
+  claim result.old_measures.are_of(level, old_route)
+  claim match new_route {
+    some(route) => result.new_measures is some(measures) and measures.are_of(level, route)
+    none => result.new_measures is none
   }
 
   old_measures = measure(level, old_route)

@@ -2,9 +2,15 @@
 import ./geometry { Point }
 import ./level { Level }
 import ./route { Leg, Route }
+import ./walkable { stands }
 
 // A point, and the triangles that it's on. There are several if it's on an edge or a vertex.
 pub data Spot { point: Point, triangles: List<Size> }
+
+pub spec fn Spot.is_at(self, level: Level, point: Point) -> Bool {
+  @point == point
+    and every triangle: Size { @triangles.has(triangle) == stands(level, triangle, point) }
+}
 
 pub data LadderEnds { bottom: Spot, top: Spot }
 

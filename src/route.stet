@@ -9,15 +9,26 @@ pub data Leg { to: Point, move: Move }
 
 pub data Route { start: Point, legs: List<Leg> }
 
+pub spec fn Route.runs_between(self, from: Point, to: Point) -> Bool {
+  @start == from and to == if @legs.size == 0 { from } else { @legs[@legs.size - 1].to }
+}
+
+// The legs that use a door or a ladder, in order. Each says where it ends, too.
+pub spec fn pauses_in(legs: [Leg]) -> [Leg] {
+  legs.filter(leg => leg.move is :door(_) | :ladder(_))
+}
+
 pub fn Route.end(self) -> Point {
+  claim @runs_between(@start, result)
+
   if @legs.last() is some(leg) { leg.to } else { @start }
 }
 
 // The doors and ladders that the route uses, in order.
-pub fn Route.links(self) -> List<Move> { links_of(@legs) }
+pub fn Route.links(self) -> List<Move> {
+  claim result == pauses_in(@legs).map(leg => leg.move)
 
-pub fn links_of(legs: [Leg]) -> List<Move> {
-  legs.map(leg => leg.move).filter(move => move != :walk)
+  @legs.map(leg => leg.move).filter(move => move != :walk)
 }
 
 // The distance walked and climbed, to the nearest unit. Only the total is rounded, so a straight

@@ -4,16 +4,16 @@ import ./funnel { Portal, pull_taut }
 import ./geometry { Point }
 import ./level { Level }
 import ./old_module { Corridor }
-import ./route { Leg, Route, links_of }
+import ./route { Leg, Route, pauses_in }
 import ./slopes
 
 // Returns none if the corridor is broken, so that two triangles in a row don't share an edge.
 pub fn straighten(level: Level, corridor: Corridor) -> Route? {
-  // Straightening moves neither end, and keeps every door and ladder in its order.
+  // Straightening moves neither end, and keeps every door and ladder in its order and its place.
   claim if result is some(route) {
     route.start == corridor.start
       and route.end() == corridor.old_route().end()
-      and route.links() == corridor.old_route().links()
+      and pauses_in(route.legs) == pauses_in(corridor.old_route().legs)
   }
 
   var route = Route { start: corridor.start, legs: [] }, position = corridor.start
@@ -23,7 +23,7 @@ pub fn straighten(level: Level, corridor: Corridor) -> Route? {
   for i, step in corridor.steps {
     invariant route.start == corridor.start
     invariant position == if i == 0 { corridor.start } else { corridor.steps[i - 1].leg.to }
-    invariant route.links() == links_of(corridor.steps[..i].map(done => done.leg))
+    invariant pauses_in(route.legs) == pauses_in(corridor.steps[..i].map(done => done.leg))
 
     if step.leg.move != :walk {
       walk_on(edit route, try bends(level, route.end(), triangles, position), position)
@@ -40,7 +40,8 @@ pub fn straighten(level: Level, corridor: Corridor) -> Route? {
 }
 
 fn walk_on(edit route: Route, by_way_of: [Point], to: Point) {
-  claim route.start == old route.start and route.end() == to and route.links() == old route.links()
+  claim route.start == old route.start and route.end() == to
+  claim pauses_in(route.legs) == pauses_in(old route.legs)
 
   for point in by_way_of { route.legs.push(Leg { to: point, move: :walk }) }
   if route.end() != to { route.legs.push(Leg { to, move: :walk }) }
