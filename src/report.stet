@@ -4,7 +4,7 @@ import ./choice { Choice, Measures }
 import ./geometry { Point, units_per_millimeter }
 import ./level { Blueprint }
 import ./planner { Outcome }
-import ./route { Route }
+import ./route { Leg, Route }
 
 // A waypoint that names a door or a ladder is reached by using it. Any other is reached by walking.
 data Waypoint is Json { at: [F64; 3], door: Text? = none, ladder: Text? = none }
@@ -26,14 +26,60 @@ data Line is Json {
   waypoints: List<Waypoint> = [],
 }
 
+// The number is that many tenths of a millimeter, far more closely than any other whole number.
+spec fn is_meters(number: F64, units: Int) -> Bool {
+  (number * 10_000.0 - F64(units)).abs() <= 0.001
+}
+
+spec fn Waypoint.shows(self, blueprint: Blueprint, leg: Leg) -> Bool {
+  is_meters(@at[0], leg.to.x)
+    and is_meters(@at[1], leg.to.y)
+    and is_meters(@at[2], leg.to.z)
+    and match leg.move {
+      :walk => @door is none and @ladder is none
+      :door(number) =>
+        blueprint.doors.get(number) is some(door) and @door == door.name and @ladder is none
+      :ladder(number) =>
+        blueprint.ladders.get(number) is some(ladder) and @ladder == ladder.name and @door is none
+    }
+}
+
+// The waypoints are the route's start, and then the end of each leg with its door or ladder's name.
+spec fn show_route(all: [Waypoint], blueprint: Blueprint, route: Route) -> Bool {
+  all.size == route.legs.size + 1
+    and all[0].shows(blueprint, Leg { to: route.start, move: :walk })
+    and every i, leg in route.legs { all[i + 1].shows(blueprint, leg) }
+}
+
+spec fn Line.shows(self, blueprint: Blueprint, trip: Str, outcome: Outcome) -> Bool {
+  @trip == trip
+    and if outcome is :compared(choice) and choice.route is some(route) {
+      @path == (if choice.rejection is none { "new" } else { "old" })
+        and show_route(@waypoints, blueprint, route)
+    } else {
+      @path == "none" and @waypoints.size == 0
+    }
+}
+
 // A coordinate has at most ten digits, so the nearest float is printed as exactly those digits.
 fn meters(units: Int) -> F64 { F64(units) / F64(1000 * units_per_millimeter) }
 
-fn position(point: Point) -> [F64; 3] { [meters(point.x), meters(point.y), meters(point.z)] }
+fn position(point: Point) -> [F64; 3] {
+  claim is_meters(result[0], point.x)
+    and is_meters(result[1], point.y)
+    and is_meters(result[2], point.z)
+
+  [meters(point.x), meters(point.y), meters(point.z)]
+}
 
 fn waypoints(blueprint: Blueprint, route: Route) -> List<Waypoint> {
+  claim show_route(result, blueprint, route)
+
   var all: List<Waypoint> = [Waypoint { at: position(route.start) }]
-  for leg in route.legs {
+  for i, leg in route.legs {
+    invariant all.size == i + 1 and all[0].shows(blueprint, Leg { to: route.start, move: :walk })
+    invariant every done in 0..i { all[done + 1].shows(blueprint, route.legs[done]) }
+
     at = position(leg.to)
     all.push(match leg.move {
       :walk => Waypoint { at }
@@ -74,9 +120,19 @@ fn comparison(blueprint: Blueprint, trip: Str, choice: Choice) -> Line {
   }
 }
 
-pub fn line(blueprint: Blueprint, trip: Str, outcome: Outcome) -> Text {
-  json.encode(match outcome {
+fn line_of(blueprint: Blueprint, trip: Str, outcome: Outcome) -> Line {
+  claim result.shows(blueprint, trip, outcome)
+
+  match outcome {
     :impossible(obstacle) => Line { trip, path: "none", reason: obstacle.name }
     :compared(choice) => comparison(blueprint, trip, choice)
-  })
+  }
+}
+
+pub fn line(blueprint: Blueprint, trip: Str, outcome: Outcome) -> Text {
+  // It's one line of JSON, with the trip's name, which path was chosen, and that path's waypoints.
+  claim line_of(blueprint, trip, outcome).shows(blueprint, trip, outcome)
+    and json.spells(result, line_of(blueprint, trip, outcome))
+
+  json.encode(line_of(blueprint, trip, outcome))
 }
