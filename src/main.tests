@@ -3,9 +3,9 @@ import json { Json }
 import server/scenarios { CommandResult, run_command, write_file }
 import ./floor_model
 import ./geometry { Point }
-import ./level { Blueprint }
+import ./level { Blueprint, Door }
 import ./route { Leg, Route }
-import ./samples { Layout, Terrain, World }
+import ./samples { Layout, Terrain, World, grid }
 import ./straighten { straighten }
 
 const house: [u8] = embed "../demo/house.json"
@@ -250,5 +250,32 @@ test "from the files to the printed lines, every trip keeps rules 1 to 5" (
       expect (line.path, route)
         == if reason is none { ("new", new_route) } else { ("old", old_route) }
     }
+  })
+}
+
+test "a wide door is several edges with one name, and each has its own middle" with scenarios {
+  doors: List<Door> = [Door { name: "gate", posts: [1, 4] }, Door { name: "gate", posts: [4, 7] }]
+  y = each("0.5", "1.5")
+  with_tool(() => {
+    write_file("yard", level_file(Blueprint { ..grid(["..", ".."]), doors }))
+    expect run_trip("yard", "0.9,{y},0", "1.1,{y},0").stdout.ends_with(
+      "[\{\"at\":[0.9,{y},0]},\{\"at\":[1,{y},0]},\{\"at\":[1,{y},0],\"door\":\"gate\"},"
+        + "\{\"at\":[1.1,{y},0]}]}\n"
+    )
+  })
+}
+
+// The C module keeps its tables from one search to the next, and a regular grid has many ties.
+test "a trip's path doesn't depend on the trips before it" (seed: u32, layout: Layout)
+    with scenarios {
+  World { level, trips } = World(seed, :regular, layout)
+  with_tool(() => {
+    write_file("world", level_file(level.blueprint))
+    [forward, backward] = [copy trips, trips.reversed()].map(order => {
+      lines = run_command("world -", input: trips_file(order)).stdout.lines()
+      lines.map(line => json.decode<Line>(line).waypoints)
+    }) else panic("there are two")
+
+    expect forward.size == trips.size and forward == backward.reversed()
   })
 }
