@@ -71,6 +71,10 @@ fn after_door(level: Level, standing: [Size], door: Size, doorway: Point) -> Lis
     }
   }
 
+  prove every after: Size {
+    beyond.has(after) == any before in standing { level.blueprint.joins(before, after, door) }
+  }
+
   beyond.filter(triangle => level.triangles[triangle].holds(doorway))
 }
 
@@ -119,6 +123,8 @@ fn spread(level: Level, standing: [Size], line: Line) -> Map<Size, Span> {
   while pending.pop() is some(triangle) {
     invariant every number, known in reached { is_reached(level, standing, line, number, known) }
     invariant every number in standing { is_entered_by(reached, number, line_start) }
+
+    // A triangle's neighbors have all been tried, unless it's waiting for that.
     invariant every number, known in reached {
       pending.has(number) or is_followed(level, line, reached, number, known)
     }

@@ -250,6 +250,7 @@ fn doors_on_sides(doors: [Door], owners: Map<(Size, Size), Size>) -> Map<(Size, 
 
   var doorways = Map<(Size, Size), Size>()
   for number, door in doors {
+    // Each door so far is listed under both directions of its edge, and nothing else is.
     invariant are_doorways(doors[..number], doorways)
 
     both_ways = [(door.posts[0], door.posts[1]), (door.posts[1], door.posts[0])]

@@ -76,10 +76,7 @@ fn waypoints(blueprint: Blueprint, route: Route) -> List<Waypoint> {
   claim show_route(result, blueprint, route)
 
   var all: List<Waypoint> = [Waypoint { at: position(route.start) }]
-  for i, leg in route.legs {
-    invariant all.size == i + 1 and all[0].shows(blueprint, Leg { to: route.start, move: :walk })
-    invariant every done in 0..i { all[done + 1].shows(blueprint, route.legs[done]) }
-
+  for leg in route.legs {
     at = position(leg.to)
     all.push(match leg.move {
       :walk => Waypoint { at }

@@ -69,7 +69,6 @@ pub fn TriangleIndex.new(triangles: [Triangle]) -> TriangleIndex {
     }
   } by {
     bounds_have_held_points(triangle, point)
-    prove all[number].0 == number and all[number].1.has(point)
     prove has_leaf(index.nodes, 0, all[number].0, all[number].1)
   }
 
@@ -105,20 +104,10 @@ fn TriangleIndex.add_tree(edit self, edit leaves: [(Int, Bounds)]) {
   half = leaves.size / 2
   spec sorted = leaves
   spec root = @nodes.size - 1
-  prove every (_, leaf) in sorted { bounds.encloses(leaf) }
   @add_tree(edit leaves[..half])
-  spec with_left = @nodes
-  prove leaves[half..] == sorted[half..]
   @add_tree(edit leaves[half..])
   prove every i, (number, leaf) in sorted { has_leaf(@nodes, root, number, leaf) } by {
-    if i < half {
-      prove sorted[..half][i] == (number, leaf)
-      leaf_stays(with_left, @nodes, root + 1, number, leaf)
-      leaf_is_under(@nodes, root, root + 1, number, leaf)
-    } else {
-      prove sorted[half..][i - half] == (number, leaf)
-      leaf_is_under(@nodes, root, with_left.size, number, leaf)
-    }
+    if i < half { leaf_is_under(@nodes, root, root + 1, number, leaf) }
   }
 }
 
@@ -130,7 +119,7 @@ pub fn TriangleIndex.near(self, point: Point) -> List<Size> {
 
   var found = List<Size>(), at = 0
   while @nodes.get(at) is some(node) {
-    invariant at >= 0
+    // No leaf that the point leads to has been skipped.
     invariant every leaf in 0..min(at, @nodes.size) {
       if @nodes[leaf].triangle is some(number) and is_way_to(@nodes, 0, leaf, number, point) {
         found.has(number)

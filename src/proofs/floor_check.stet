@@ -21,7 +21,7 @@ spec fn can_get_to(
   }
 }
 
-// The span is all of the line that's on this triangle, from a point that the character can get to.
+// The span is all of the line that's on this triangle, from some point onward.
 spec fn is_rest_on(level: Level, line: Line, triangle: Size, span: Span) -> Bool {
   triangle < level.triangles.size and in_order(span.first, span.last) and every along: Fraction {
     span.has(along) == (in_order(span.first, along) and has_floor(level, line, triangle, along))
@@ -153,7 +153,6 @@ proof fn neighbor_is_reached(
   claim is_reached(level, standing, line, neighbor, next)
 
   span_is_walked(level, standing, line, triangle, span, next.first)
-  prove next.has(next.first)
   goes_on(
     level,
     standing,
@@ -187,7 +186,6 @@ proof fn step_stays_within(
   require is_within(reached, level, before) and is_step(level, line, before, after)
   claim is_within(reached, level, after)
 
-  prove has_floor(level, line, after.triangle, after.along)
   prove has_entered(reached, after.triangle, after.along)
   prove is_reached(level, standing, line, after.triangle, reached[after.triangle])
 }
@@ -238,6 +236,8 @@ proof fn walk_stays_within(
   }
 }
 
+// Each span was reached by steps, and no step leads out of the spans. So they're just where the
+// character can get to.
 proof fn reached_is_exact(
   level: Level,
   standing: [Size],
@@ -260,8 +260,6 @@ proof fn reached_is_exact(
       is_within(reached, level, end)
     }
   } by {
-    ends_of_line(level.triangles[start], line.from, line.to, line_start)
-    prove is_reached(level, standing, line, start, reached[start])
     walk_stays_within(
       level,
       standing,

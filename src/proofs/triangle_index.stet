@@ -34,25 +34,11 @@ spec fn has_leaf(nodes: [Node], root: Int, number: Int, bounds: Bounds) -> Bool 
   any leaf in 0..nodes.size { is_leaf(nodes, root, leaf, number, bounds) }
 }
 
-proof fn leaf_stays(nodes: [Node], longer: [Node], root: Int, number: Int, bounds: Bounds) {
-  require nodes.size <= longer.size and every i, node in nodes { longer[i] == node }
-  require has_leaf(nodes, root, number, bounds)
-  claim has_leaf(longer, root, number, bounds)
-
-  prove every leaf in 0..nodes.size {
-    if is_leaf(nodes, root, leaf, number, bounds) { is_leaf(longer, root, leaf, number, bounds) }
-  }
-}
-
 proof fn leaf_is_under(nodes: [Node], root: Int, child: Int, number: Int, bounds: Bounds) {
   require 0 <= root < child <= nodes.size and nodes[root].bounds.encloses(bounds)
   require every i in root + 1..child { nodes[i].end <= child }
   require has_leaf(nodes, child, number, bounds)
   claim has_leaf(nodes, root, number, bounds)
-
-  prove every leaf in 0..nodes.size {
-    if is_leaf(nodes, child, leaf, number, bounds) { is_leaf(nodes, root, leaf, number, bounds) }
-  }
 }
 
 // A point that's held is a weighted mean of the corners, give or take the height's tolerance.

@@ -36,10 +36,7 @@ proof fn trail_is_floored(
   require is_floored_until(level, line.from, line.to, start.along)
   claim is_floored_until(level, line.from, line.to, trail.footings[steps].along)
 
-  if steps > 0 {
-    trail_is_floored(level, line, trail, start, end, steps - 1)
-    prove is_step(level, line, trail.footings[steps - 1], trail.footings[steps])
-  }
+  if steps > 0 { trail_is_floored(level, line, trail, start, end, steps - 1) }
 }
 
 proof fn move_is_possible(level: Level, before: Int, from: Point, leg: Leg, after: Int) {
@@ -50,7 +47,6 @@ proof fn move_is_possible(level: Level, before: Int, from: Point, leg: Leg, afte
     prove every exit in level.exits[before] {
       if exit.to == after and exit.door == door { is_in_doorway(level.blueprint, door, from) }
     } by {
-      prove is_between(level.blueprint, level.triangles, before, exit)
       (left, right) = (level.blueprint.vertices[exit.left], level.blueprint.vertices[exit.right])
       meet_on_edge(level.triangles[before], level.triangles[after], right, left, from)
       meet_on_edge(level.triangles[after], level.triangles[before], left, right, from)
