@@ -64,8 +64,8 @@ test "a ladder is climbed both ways, and without it there's no way up" {
 }
 
 // A square room with a door along its diagonal, and a loft that's four meters above it.
-fn split_room(ladders: [Ladder]) -> Level {
-  ground = [at(0, 0), at(40_000, 0), at(40_000, 40_000), at(0, 40_000)]
+fn split_room(ladders: [Ladder], width: Coordinate = 40_000) -> Level {
+  ground = [at(0, 0), at(width, 0), at(width, width), at(0, width)]
   Level.build(Blueprint {
     vertices: ground[..] + ground[..3].map(corner => Point { ..corner, z: 40_000 }),
     triangles: [[0, 1, 2], [0, 2, 3], [4, 5, 6]],
@@ -89,6 +89,23 @@ test "a walk along a doorway doesn't use the door, even to or from a ladder" {
       expect links_between(room, first, second) == []
       expect links_between(with_ladder, second, loft) == [:ladder(0)]
       expect links_between(with_ladder, loft, second) == [:ladder(0)]
+    }
+  }
+}
+
+// In so wide a doorway, the detour from a millimeter beside it is too small for a float to show.
+test "a walk with only one end in a doorway doesn't use the door" {
+  (width, loft) = (1_000_000_000, at(30_000, 10_000, 40_000))
+  room = split_room([], width)
+  for i in 0..20 {
+    doorway = at(i * 10_000_010, i * 10_000_010)
+    with_ladder = split_room([Ladder { name: "ladder", bottom: doorway, top: loft }], width)
+    for j in 60..80 {
+      beside = at(j * 10_000_030, j * 10_000_030 + 10)
+      expect links_between(room, doorway, beside) == []
+        and links_between(room, beside, doorway) == []
+      expect links_between(with_ladder, beside, loft) == [:ladder(0)]
+      expect links_between(with_ladder, loft, beside) == [:ladder(0)]
     }
   }
 }

@@ -51,20 +51,35 @@ test "a path along a crest, or past a corner that it only touches, has no waypoi
   expect straightened(grid(["..", "#."]), at(0, 0), at(2, 2)) == walk([at(0, 0), at(2, 2)])
 }
 
+test "a corner that's touched is a waypoint, so rounding at a crease can't cut it" {
+  // The line touches the corner at (1, 1), and meets the foot of the slope at y = 1.66666...
+  flat = grid(["...", "#.."])
+  vertices = flat.vertices.map(v => if v.x == 3 * meter { Point { ..v, z: meter } } else { v })
+  points = [at(0.7, 0.8), at(1, 1), at(2, 1.6667), at(2.2, 1.8, 0.2)]
+  way = each(copy points[..], points.reversed())
+  expect straightened(Blueprint { ..flat, vertices }, way[0], way[3]) == walk(way)
+}
+
+fn swapped_if(is_swapped: Bool, point: Point) -> Point {
+  if is_swapped { Point { ..point, x: point.y, y: point.x } } else { point }
+}
+
 test "a path turns right around at the tip of a thin wall" {
   // The wall runs from (0, 1) to (1, 1), because the upper row has its own vertex at (0, 1).
   var blueprint = grid(["..", ".."])
   blueprint.vertices.push(at(0, 1))
   blueprint.triangles[4][0] = 9
   blueprint.triangles[5][0] = 9
+
+  // It's tried again with x and y swapped.
+  is_swapped = each(false, true)
+  blueprint.vertices = blueprint.vertices.map(vertex => swapped_if(is_swapped, vertex))
+  (from, to) = (swapped_if(is_swapped, at(0.2, 1)), swapped_if(is_swapped, at(0.4, 1)))
   level = Level.build(blueprint)
   var finder = finder_for(level)
-  corridor = finder.find(
-    Spot { point: at(0.2, 1), triangles: [1] },
-    Spot { point: at(0.4, 1), triangles: [4] },
-  )
+  corridor = finder.find(Spot { point: from, triangles: [1] }, Spot { point: to, triangles: [4] })
   route = straighten(level, corridor else panic("there's a way around"))
-  expect route == walk([at(0.2, 1), at(1, 1), at(0.4, 1)])
+  expect route == walk([from, at(1, 1), to])
 }
 
 test "a broken corridor gives no path" {
