@@ -31,14 +31,14 @@ pub fn plan(level: Level, edit finder: Finder, trip: Trip) -> Outcome {
   } else if not is_on_floor(level, trip.to) {
     result is :impossible(:end_off_floor)
   } else {
-    Finder.find.calls.size == 1
+    Finder.find.calls.size == 1 and result is :compared(_) | :impossible(:unreachable)
   }
 
   claim before Finder.find(_, start, goal) {
     start.is_at(level, trip.from) and goal.is_at(level, trip.to)
   }
 
-  claim if Finder.find returned none { result is :impossible(:unreachable) }
+  claim (result is :impossible(:unreachable)) == (Finder.find returned none)
 
   // Rules 3 and 4, against the path that the C module found.
   claim every Finder.find(_, _, _) returned found {

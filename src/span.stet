@@ -1,5 +1,5 @@
 // Works out exactly which part of a straight line is on a triangle.
-import ./geometry { Point, Triangle, height_tolerance }
+import ./geometry { Point, Triangle }
 
 part proofs/span
 
@@ -29,14 +29,15 @@ spec fn weight(from: Point, to: Point, place: Place) -> Int {
 }
 
 // What it means for a point on a line to be on a triangle: seen from above it's inside all three
-// edges, and it's within the tolerance of the triangle's height there.
+// edges, and it's within 5 cm of the triangle's height there. That's written out as 500 units, so
+// that a change to the code's tolerance can't change the rule too.
 pub spec fn is_on(triangle: Triangle, from: Point, to: Point, along: Fraction) -> Bool {
   opaque
   Triangle { a, b, c } = triangle
   place = place_along(from, to, along)
   area = weight(a, b, Place { x: c.x, y: c.y, z: c.z, scale: 1 })
   ground = weight(b, c, place) * a.z + weight(c, a, place) * b.z + weight(a, b, place) * c.z
-  tolerance = height_tolerance * area * place.scale
+  tolerance = 500 * area * place.scale
   weight(b, c, place) >= 0
     and weight(c, a, place) >= 0
     and weight(a, b, place) >= 0
