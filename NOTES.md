@@ -24,6 +24,8 @@
   input always gives the same output.
 - A trip that starts or ends exactly in a doorway, or on a thin wall, counts as being on whichever
   side suits it, and doesn't use that door. So does a ladder's end.
+- An end that's within 5 cm of two floors, as near the foot of a ramp, counts as being on whichever
+  suits it. Along the way, a character only changes floors by a shared edge or a ladder.
 - A trip whose two ends are the same point has one waypoint.
 - A new path that's exactly as long as the old one is used.
 - A waypoint on a change of slope is rounded to 0.1 mm. A trip's own ends are never moved, even if

@@ -50,21 +50,45 @@ beeline, and the new ones 2%. A level of a million triangles loads in 3 seconds 
 and a random trip in it takes about a tenth of a second, nearly all of it in the old search.
 
 ## What's proved
-- If a path passes the floor check, every point of it is on the floor, except while it climbs one
-  of the level's ladders from end to end. That covers the whole of each line, and not just samples.
-- Straightening keeps the old path's two ends, and its doors and ladders in their order.
+A path is *walkable* if a character can follow it over the triangles of the level's file. It stays
+within 5 cm of one triangle at a time, at every point of each line. It changes triangles only on an
+edge that the two share, and if that edge has a door, only by pausing in that doorway. It climbs a
+ladder from one end to the other. [src/walkable.stet](src/walkable.stet) has the exact words.
+
+- The level has just the file's triangles, doors and ladders, and the trips just the file's names
+  and ends. This starts from what Stet's JSON reader returns.
+- The floor check passes every walkable path, and no other.
+- Straightening keeps the old path's two ends, and each door and ladder in its order and its place.
+- A trip is refused as off the floor exactly when an end is. Otherwise the C module is asked once,
+  about those two ends, and the trip is `unreachable` only if it finds no way.
+- A trip's line has its name, says whether the new path, the old one or none was chosen, and has
+  that path's waypoints in order, with the names of their doors and ladders. Each coordinate is a
+  float within a thousandth of a millimeter of the true one.
 
 These are checked on every trip, and it's proved that no path is chosen without them, whatever the
 C module answers:
-- The path passes the floor check, and starts and ends exactly where the trip does.
-- It has the same doors and ladders as the old path, in order, and measures no longer, to 0.1 mm.
-- A new path that meets those is always used. Any other gives way to the old one, unless that has
-  the wrong ends or fails the floor check too.
+- The path is walkable, and starts and ends exactly where the trip does.
+- It pauses at the same doors and ladders as the old path, in order, and measures no longer, to
+  0.1 mm.
+- If the old path is walkable and has the right ends, the trip gets a path. That's the new one
+  whenever straightening gives one that's walkable and no longer, and otherwise the old one. The
+  reason that's chosen for giving way is a true one.
+
+The proofs are about runs that finish, and don't rule out a panic.
 
 ## What's only tested
-- The C module finds the shortest way by midpoints, whenever there is a way. It runs in a sandbox.
-- The new path is the shortest through its corridor, seen from above.
-- The floor check accepts good paths, and refuses one that goes through a wall with no thickness,
-  or through a door without pausing.
-- Measuring a path's length, and listing its doors and ladders.
-- Reading the files, building the level's triangles from them, and printing the chosen path.
+- The C module is given the level, and finds the shortest way by midpoints whenever there is a way.
+  Its path is walkable, has the right ends and pauses in the middle of each door. So it's only
+  tested that every trip which could have a path gets one. The module runs in a sandbox.
+- Turning the module's answer into the old path that the proofs speak of.
+- Straightening gives a path, which is the shortest through its corridor, seen from above, and
+  follows the slopes.
+- Measuring a path's length. The proofs about "longer" take that measure as it is.
+- Which files are refused, and that a good level is accepted.
+- A line's lengths, verdicts and reason, and that each number has exactly the right digits.
+- The command prints one line for each trip, in order, and exits with the right code.
+
+The random levels have holes, thin walls, doors, ladders, hills, a ramp that passes over the floor,
+storeys 7 cm apart, ends up to 5 cm off the floor, and coordinates out to both limits. They're run
+from their files to the printed lines, and judged by a slow model that shares none of the program's
+geometry.
