@@ -60,6 +60,15 @@ test "a corner that's touched is a waypoint, so rounding at a crease can't cut i
   expect straightened(Blueprint { ..flat, vertices }, way[0], way[3]) == walk(way)
 }
 
+test "nor can rounding cut a corner that's missed by a hair" {
+  // The line passes 0.007 mm from the corner at (1, 1), and meets the slope at y = 1.41236...
+  flat = grid(["...", "#.."])
+  vertices = flat.vertices.map(v => if v.x == 3 * meter { Point { ..v, z: meter } } else { v })
+  points = [at(0.03, 0.6), at(1, 1), at(2, 1.4124), at(2.78, 1.734, 0.78)]
+  way = each(copy points[..], points.reversed())
+  expect straightened(Blueprint { ..flat, vertices }, way[0], way[3]) == walk(way)
+}
+
 fn swapped_if(is_swapped: Bool, point: Point) -> Point {
   if is_swapped { Point { ..point, x: point.y, y: point.x } } else { point }
 }
