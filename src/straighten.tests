@@ -1,5 +1,6 @@
+import random
 import ./floor_check
-import ./geometry { distance, leftness }
+import ./geometry { Triangle, distance, leftness }
 import ./level { Blueprint, Door, Ladder }
 import ./old_module { Spot, finder_for, spot }
 import ./samples { Layout, Site, Terrain, World, at, grid, meter, ridge, walk }
@@ -99,6 +100,16 @@ test "a broken corridor gives no path" {
 
 fn distance_from_above(from: Point, to: Point) -> F64 { distance(from, Point { ..to, z: from.z }) }
 
+fn length_from_above(route: Route) -> F64 {
+  var length = 0.0, position = route.start
+  for leg in route.legs {
+    length += distance_from_above(position, leg.to)
+    position = leg.to
+  }
+
+  length
+}
+
 fn touches(from: Point, to: Point, edge: [Point]) -> Bool {
   (a, b) = (edge[0], edge[edge.size - 1])
   leftness(from, to, a).sign() * leftness(from, to, b).sign() <= 0
@@ -162,11 +173,7 @@ test "seen from above, a path is the shortest through its corridor" (
   for (from, to) in trips {
     corridor = corridor_for(level, from, to) else continue
     route = straighten(level, corridor) else panic("the corridor is whole")
-    var length = 0.0, position = route.start
-    for leg in route.legs {
-      length += distance_from_above(position, leg.to)
-      position = leg.to
-    }
+    length = length_from_above(route)
 
     // A waypoint on a crease is rounded by less than a unit, which can lengthen both of its legs.
     rounding = if terrain == :hilly or layout.has_ramp { 2 * F64(route.legs.size) } else { 0.0 }
@@ -220,4 +227,64 @@ test "in every layout, the new path follows the ground" {
   }
 
   expect straightened_count > 1000 and climb_count > 20
+}
+
+// A yard with four pillars, turned to any angle. A few of its vertices are raised, or most of them.
+fn bumpy_yard(edit rng: random.Rng) -> Level {
+  var blueprint = grid([".....", ".#.#.", ".....", ".#.#.", "....."])
+  (east, north, bumpiness) = (10 * rng.between(700, 1000), 10 * rng.between(-700, 700), rng.float())
+  for edit vertex in blueprint.vertices {
+    (column, row) = (vertex.x / meter, vertex.y / meter)
+    vertex.x = column * east - row * north + 10 * rng.below(2)
+    vertex.y = column * north + row * east + 10 * rng.below(2)
+    if rng.chance(bumpiness * bumpiness) { vertex.z = 10 * rng.below(500) }
+  }
+
+  Level.build(blueprint)
+}
+
+// The point of the floor that's over or under this one, to the millimeter.
+fn onto_floor(level: Level, point: Point) -> Point? {
+  for Triangle { a, b, c } in level.triangles {
+    weights = [leftness(b, c, point), leftness(c, a, point), leftness(a, b, point)]
+    if weights.any(weight => weight < 0) { continue }
+    z = (weights[0] * a.z + weights[1] * b.z + weights[2] * c.z) / leftness(a, b, c)
+    return Point { ..point, z: z / 10 * 10 }
+  }
+
+  none
+}
+
+// A trip whose beeline passes within 0.2 mm of a vertex, and often far closer.
+fn grazing_trip(level: Level, edit rng: random.Rng) -> (Point, Point) {
+  widest_miss = 2 / F64(1 << rng.below(5))
+  loop {
+    vertex = rng.choice(level.blueprint.vertices) else panic("the yard has vertices")
+    (x, y, thousandths) = (rng.between(1, 1500), rng.between(-1500, 1500), rng.between(10, 2000))
+    from = Point { ..vertex, x: vertex.x - 10 * x, y: vertex.y - 10 * y }
+    to = Point {
+      ..vertex,
+      x: vertex.x + x * thousandths / 1000 * 10,
+      y: vertex.y + y * thousandths / 1000 * 10,
+    }
+
+    if F64(leftness(from, to, vertex).abs()) < widest_miss * distance(from, to)
+        and onto_floor(level, from) is some(start)
+        and onto_floor(level, to) is some(end) {
+      return if rng.chance(0.5) { (start, end) } else { (end, start) }
+    }
+  }
+}
+
+test "a new path stays on the floor and taut, however closely it passes a corner" (seed: u32) {
+  var rng = random.new(seed)
+  level = bumpy_yard(edit rng)
+  for _ in 0..100 {
+    (from, to) = grazing_trip(level, edit rng)
+    corridor = corridor_for(level, from, to) else panic("the yard is connected")
+    route = straighten(level, corridor) else panic("the corridor is whole")
+    expect floor_check.passes(level, route)
+    expect (length_from_above(route) - shortest_in(level, corridor)).abs()
+      < 2 * F64(route.legs.size)
+  }
 }
