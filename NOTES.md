@@ -28,8 +28,9 @@
   suits it. Along the way, a character only changes floors by a shared edge or a ladder.
 - A trip whose two ends are the same point has one waypoint.
 - A new path that's exactly as long as the old one is used.
-- A waypoint on a change of slope is rounded to 0.1 mm. A trip's own ends are never moved, even if
-  they're a little above or below the floor.
+- A waypoint on a change of slope is rounded to 0.1 mm. A stretch that has one goes through any
+  vertex that it would pass within 0.1 mm in x and y, so that the rounding can't cut that corner.
+- A trip's own ends are never moved, even if they're a little above or below the floor.
 - The whole run is refused, with nothing printed, for an unknown field, a triangle with no area from
   above, two triangles on the same side of a shared edge, a door that isn't on a shared edge, two
   doors on one edge, or a ladder with an end off the floor.

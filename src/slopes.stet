@@ -9,8 +9,10 @@ pub fn drape(corners: [Corner], portals: [Portal], creases: [Bool]) -> List<Poin
   var points: List<Point> = [corners[0].point]
   for i in 1..corners.size {
     (from, to) = (corners[i - 1], corners[i])
+    is_rounded = creases[from.portals_passed..to.portals_passed].has(true)
+    line = Line { from: from.point, to: to.point, is_rounded }
     for crossed in from.portals_passed..to.portals_passed {
-      if waypoint_on(portals[crossed], creases[crossed], from.point, to.point) is some(point) {
+      if line.waypoint_on(portals[crossed], creases[crossed]) is some(point) {
         extend(edit points, point)
       }
     }
@@ -21,18 +23,35 @@ pub fn drape(corners: [Corner], portals: [Portal], creases: [Bool]) -> List<Poin
   copy points[1..points.size - 1]
 }
 
-fn waypoint_on(portal: Portal, is_crease: Bool, from: Point, to: Point) -> Point? {
-  Portal { left, right } = portal
-  left_gap = leftness(from, to, left).abs()
-  right_gap = leftness(from, to, right).abs()
+// The way from one corner to the next. If it crosses a crease, its waypoint there is rounded.
+data Line { from: Point, to: Point, is_rounded: Bool }
 
-  // If the line runs along the portal, the portals on either side have the same two vertices.
-  if left_gap == 0 and right_gap == 0 { return none }
+// Whether the line meets this end of a portal, or comes so near that rounding could move it over.
+fn Line.touches(self, vertex: Point) -> Bool {
+  gap = leftness(@from, @to, vertex).abs()
+  (x, y) = (@to.x - @from.x, @to.y - @from.y)
+  is_near = gap <= x.abs() + y.abs()  // It's a unit away at most, along each axis.
+  is_alongside = 0 < (vertex.x - @from.x) * x + (vertex.y - @from.y) * y < x * x + y * y
+  gap == 0 or (@is_rounded and is_near and is_alongside)
+}
+
+fn Line.waypoint_on(self, portal: Portal, is_crease: Bool) -> Point? {
+  Portal { left, right } = portal
 
   // A vertex that's touched is a waypoint, so that rounding at a crease can't move the line over
-  // it.
-  if left_gap != 0 and right_gap != 0 and not is_crease { return none }
+  // it. If the line runs along the portal, the portals on either side have the same two vertices.
+  match (@touches(left), @touches(right)) {
+    (true, true) => none
+    (true, false) => left
+    (false, true) => right
+    (false, false) => if is_crease { @crossing(portal) } else { none }
+  }
+}
 
+fn Line.crossing(self, portal: Portal) -> Point {
+  Portal { left, right } = portal
+  left_gap = leftness(@from, @to, left).abs()
+  right_gap = leftness(@from, @to, right).abs()
   Point {
     x: divide(left.x, right.x, left_gap, right_gap),
     y: divide(left.y, right.y, left_gap, right_gap),
