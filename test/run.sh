@@ -15,3 +15,10 @@ if [ -w /dev/full ]; then
   test "$code" = 3
   grep -q 'the output is incomplete' err
 fi
+
+# The reader goes away, and there's far more output than a pipe holds.
+trip='{"name": "to bed", "from": [1, 1, 0], "to": [13, 5, 3]}'
+{ echo "["; seq 10000 | sed "s/.*/$trip,/"; echo "$trip]"; } > many
+{ code=0; "$PROGRAM" "$demo/house.json" many 2> err || code=$?; echo "$code" > code; } | true
+test "$(cat code)" = 3
+grep -q 'the output is incomplete' err
