@@ -24,13 +24,11 @@ const exit_output_lost = 3
 // Returns whether every trip has a path.
 fn print_paths(level: Level, trips: [Trip]) -> Bool {
   var finder = old_module.finder_for(level), all_have_paths = true
-  io.with_stdout(add => {
-    for trip in trips {
-      outcome = planner.plan(level, edit finder, trip)
-      if outcome.route() is none { all_have_paths = false }
-      add(report.line(level.blueprint, trip.name, outcome) + "\n")
-    }
-  })
+  for trip in trips {
+    outcome = planner.plan(level, edit finder, trip)
+    if outcome.route() is none { all_have_paths = false }
+    io.write_stdout(report.line(level.blueprint, trip.name, outcome) + "\n")
+  }
 
   all_have_paths
 }
