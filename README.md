@@ -63,7 +63,8 @@ ladder from one end to the other. [src/walkable.stet](src/walkable.stet) has the
   about those two ends, and the trip is `unreachable` only if it finds no way.
 - A trip's line has its name, says whether the new path, the old one or none was chosen, and has
   that path's waypoints in order, with the names of their doors and ladders. Each coordinate is a
-  float within a thousandth of a millimeter of the true one.
+  float within a thousandth of a millimeter of the true one. It has each path's own measure and
+  verdict, and the reason that was chosen.
 
 These are checked on every trip, and it's proved that no path is chosen without them, whatever the
 C module answers:
@@ -85,7 +86,7 @@ The proofs are about runs that finish, and don't rule out a panic.
   follows the slopes.
 - Measuring a path's length. The proofs about "longer" take that measure as it is.
 - Which files are refused, and that a good level is accepted.
-- A line's lengths, verdicts and reason, and that each number has exactly the right digits.
+- Turning a length into meters, and that each number has exactly the right digits.
 - The command prints one line for each trip, in order, and exits with the right code.
 
 The random levels have holes, thin walls, doors, ladders, hills, a ramp that passes over the floor,

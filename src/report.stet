@@ -51,8 +51,38 @@ spec fn show_route(all: [Waypoint], blueprint: Blueprint, route: Route) -> Bool 
     and every i, leg in route.legs { all[i + 1].shows(blueprint, leg) }
 }
 
+spec fn show_measures(length: F64?, word: Text?, measures: Measures?) -> Bool {
+  match measures {
+    some(own) => length is some(number)
+      and number.bits() == meters(own.length).bits()
+      and if own.is_on_floor { word == "passed" } else { word == "failed" }
+    none => length is none and word is none
+  }
+}
+
+// Each path has its own length and verdict, and there's a reason unless the new path was chosen.
+spec fn Line.explains(self, outcome: Outcome) -> Bool {
+  match outcome {
+    :impossible(obstacle) => @reason == obstacle.name
+      and @old_length is none
+      and @new_length is none
+      and @floor_check is none
+    :compared(choice) => @floor_check is some(check)
+      and show_measures(@old_length, check.old_path, choice.old_measures)
+      and show_measures(@new_length, check.new_path, choice.new_measures)
+      and if choice.route is none {
+        @reason == "no_safe_path"
+      } else if choice.rejection is some(why) {
+        @reason == why.name
+      } else {
+        @reason is none
+      }
+  }
+}
+
 spec fn Line.shows(self, blueprint: Blueprint, trip: Str, outcome: Outcome) -> Bool {
   @trip == trip
+    and @explains(outcome)
     and if outcome is :compared(choice) and choice.route is some(route) {
       @path == (if choice.rejection is none { "new" } else { "old" })
         and show_route(@waypoints, blueprint, route)
@@ -127,7 +157,8 @@ fn line_of(blueprint: Blueprint, trip: Str, outcome: Outcome) -> Line {
 }
 
 pub fn line(blueprint: Blueprint, trip: Str, outcome: Outcome) -> Text {
-  // It's one line of JSON, with the trip's name, which path was chosen, and that path's waypoints.
+  // It's one line of JSON, with the trip's name, which path was chosen and why, each path's length
+  // and verdict, and the chosen one's waypoints.
   claim line_of(blueprint, trip, outcome).shows(blueprint, trip, outcome)
     and json.spells(result, line_of(blueprint, trip, outcome))
 
