@@ -65,6 +65,8 @@ ladder from one end to the other. [src/walkable.stet](src/walkable.stet) has the
   that path's waypoints in order, with the names of their doors and ladders. Each coordinate is a
   float within a thousandth of a millimeter of the true one. It has each path's own measure and
   verdict, and the reason that was chosen.
+- Unless output is lost, there are as many plans and lines as trips, and the run counts as having
+  every path exactly when each plan has one.
 
 These are checked on every trip, and it's proved that no path is chosen without them, whatever the
 C module answers:
@@ -87,7 +89,7 @@ The proofs are about runs that finish, and don't rule out a panic.
 - Measuring a path's length. The proofs about "longer" take that measure as it is.
 - Which files are refused, and that a good level is accepted.
 - Turning a length into meters, and that each number has exactly the right digits.
-- The command prints one line for each trip, in order, and exits with the right code.
+- Each printed line is that of its own trip, in order, and the command exits with the right code.
 
 The random levels have holes, thin walls, doors, ladders, hills, a ramp that passes over the floor,
 storeys 7 cm apart, ends up to 5 cm off the floor, and coordinates out to both limits. They're run

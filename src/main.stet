@@ -23,6 +23,12 @@ const exit_output_lost = 3
 
 // Returns whether every trip has a path.
 fn print_paths(level: Level, trips: [Trip]) -> Bool {
+  claim if succeeds { planner.plan.calls.size == trips.size }
+  claim if succeeds { io.write_stdout.calls.size == trips.size }
+  claim if succeeds {
+    result == every planner.plan(_, _, _) returned outcome { outcome.route() is not none }
+  }
+
   var finder = old_module.finder_for(level), all_have_paths = true
   for trip in trips {
     outcome = planner.plan(level, edit finder, trip)
