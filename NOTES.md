@@ -1,6 +1,11 @@
 # Notes
 
 ## Open questions
+- **Should a ladder that ends exactly on a thin wall or in a doorway be refused?** The file can't say
+  which side it's on, so it serves both. A character can then climb it from one side and come
+  straight down on the other, into a sealed room or past a closed door, and the floor check passes.
+  That's a hole in rule 1. Refusing such a level would close it, and its designer would have to
+  move the ladder by a millimeter.
 - **The old C module wasn't supplied.** oldnav/ is written here, from the spec's description. If the
   studio has its own, src/old_module.c is the one file that has to call it instead.
 - **What if the old path fails the floor check too?** The spec says both that the old path takes
@@ -9,6 +14,14 @@
   animation lines up as it did. A path could be shorter if it used the door's edge.
 - **How wide is a character?** The spec doesn't say, so it's a point, and a taut path touches
   corners. The floor has to be drawn already shrunk by the character's radius.
+- **May a path leave the old corridor?** It doesn't, as the spec says. So in an empty room of many
+  small triangles most paths keep a bend, and a few are over 10% longer than a beeline. Trying a
+  straight line first would remove those bends.
+- **Should a door cost anything in the search?** It's free. So now and then a character goes out by
+  one edge of a wide door and back in by another, or uses one edge while it walks along the doorway
+  from another. A cost would stop that, but would change which doors the old paths use.
+- **Should only the longer stretch give way?** The whole path does, as the spec says. A path is taut
+  from above, so on stairs it can be longer than the old one, and the whole trip keeps its zigzag.
 
 ## Rules that must always hold
 1. A character never leaves the walkable floor. It doesn't cross a gap, a wall or a closed door, and
@@ -23,7 +36,7 @@
 - A route that's equally short on the old module's measure may be chosen either way, but the same
   input always gives the same output.
 - A trip that starts or ends exactly in a doorway, or on a thin wall, counts as being on whichever
-  side suits it, and doesn't use that door. So does a ladder's end.
+  side suits it, and doesn't use the door on that edge. So does a ladder's end.
 - An end that's within 5 cm of two floors, as near the foot of a ramp, counts as being on whichever
   suits it. Along the way, a character only changes floors by a shared edge or a ladder.
 - A trip whose two ends are the same point has one waypoint.

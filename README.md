@@ -53,7 +53,9 @@ and a random trip in it takes about a tenth of a second, nearly all of it in the
 A path is *walkable* if a character can follow it over the triangles of the level's file. It stays
 within 5 cm of one triangle at a time, at every point of each line. It changes triangles only on an
 edge that the two share, and if that edge has a door, only by pausing in that doorway. It climbs a
-ladder from one end to the other. [src/walkable.stet](src/walkable.stet) has the exact words.
+ladder from one end to the other, and may step off onto any triangle that's there. So a ladder that
+ends exactly on a thin wall or in a doorway is a way past it (see NOTES.md).
+[src/walkable.stet](src/walkable.stet) has the exact words.
 
 - The level has just the file's triangles, doors and ladders, and the trips just the file's names
   and ends. This starts from what Stet's JSON reader returns.
@@ -85,7 +87,8 @@ The proofs are about runs that finish, and don't rule out a panic.
   tested that every trip which could have a path gets one. The module runs in a sandbox.
 - Turning the module's answer into the old path that the proofs speak of.
 - Straightening gives a path, which is the shortest through its corridor, seen from above, and
-  follows the slopes.
+  follows the slopes. On a sheer slope or a sliver of a triangle, rounding a waypoint to 0.1 mm can
+  put it off the floor, and the old path is then used.
 - Measuring a path's length. The proofs about "longer" take that measure as it is.
 - Which files are refused, and that a good level is accepted.
 - Turning a length into meters, and that each number has exactly the right digits.
@@ -94,4 +97,4 @@ The proofs are about runs that finish, and don't rule out a panic.
 The random levels have holes, thin walls, doors, ladders, hills, a ramp that passes over the floor,
 storeys 7 cm apart, ends up to 5 cm off the floor, and coordinates out to both limits. They're run
 from their files to the printed lines, and judged by a slow model that shares none of the program's
-geometry.
+geometry. Other random trips pass within 0.2 mm of a corner, on bumpy floors at any angle.

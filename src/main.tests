@@ -3,7 +3,7 @@ import json { Json }
 import server/scenarios { CommandResult, run_command, write_file }
 import ./floor_model
 import ./geometry { Point }
-import ./level { Blueprint, Door }
+import ./level { Blueprint, Door, Ladder }
 import ./route { Leg, Route }
 import ./samples { Layout, Terrain, World, grid }
 import ./straighten { straighten }
@@ -261,6 +261,30 @@ test "a wide door is several edges with one name, and each has its own middle" w
     expect run_trip("yard", "0.9,{y},0", "1.1,{y},0").stdout.ends_with(
       "[\{\"at\":[0.9,{y},0]},\{\"at\":[1,{y},0]},\{\"at\":[1,{y},0],\"door\":\"gate\"},"
         + "\{\"at\":[1.1,{y},0]}]}\n"
+    )
+  })
+}
+
+// This is an open question in NOTES.md.
+test "a ladder that stands exactly on a wall or in a doorway serves both sides" with scenarios {
+  var blueprint = grid(["..#."])
+  (bottom, top) = (samples.at(1, 0.1), samples.at(3, 0.1))
+  blueprint.ladders.push(Ladder { name: "l", bottom, top })
+  if each(false, true) {
+    // The door is so wide that its middle is further away than the ladder's top.
+    blueprint.vertices[6] = samples.at(1, 10)
+    blueprint.doors.push(Door { name: "gate", posts: [1, 6] })
+  } else {
+    blueprint.vertices.push(samples.at(1, 0))
+    blueprint.triangles[0][1] = 10
+  }
+
+  with_tool(() => {
+    write_file("rooms", level_file(blueprint))
+    expect run_trip("rooms", "0.9,0.1,0", "1.1,0.1,0").stdout.ends_with(
+      `[{"at":[0.9,0.1,0]},{"at":[1,0.1,0]},{"at":[3,0.1,0],"ladder":"l"},`
+        + `{"at":[1,0.1,0],"ladder":"l"},{"at":[1.1,0.1,0]}]}`
+        + "\n"
     )
   })
 }
