@@ -82,6 +82,13 @@ pub fn triangles_at(blueprint: Blueprint, point: Point) -> List<Size> {
   numbers.filter(triangle => is_on(blueprint, triangle, Cut.at(point)))
 }
 
+// From each triangle that the point is on, a character can get to all the others without moving.
+pub fn is_clear(blueprint: Blueprint, point: Point) -> Bool {
+  all = triangles_at(blueprint, point)
+  stay = Leg { to: point, move: :walk }
+  all.all(first => follow(blueprint, [first], point, stay).sorted() == all)
+}
+
 // Returns the triangles that a character may be on after a leg, given those before it.
 pub fn follow(blueprint: Blueprint, before: [Size], from: Point, leg: Leg) -> List<Size> {
   var on = copy before

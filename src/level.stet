@@ -1,5 +1,6 @@
 // A level that has been checked and linked up: its floor triangles, doors and ladders.
 import ./geometry { Point, Triangle, leftness }
+import ./span { is_point_on }
 import ./triangle_index { TriangleIndex }
 
 part proofs/level
@@ -54,6 +55,43 @@ pub spec fn Blueprint.joins(self, first: Int, second: Int, door: Size?) -> Bool 
       or (has_edge(other, c, a) and has_door(@doors, c, a, door)))
 }
 
+// The point is on the triangle with this number.
+pub spec fn Blueprint.is_under(self, number: Int, point: Point) -> Bool {
+  opaque
+  any triangle: Triangle { @draws(number, triangle) and is_point_on(triangle, point) }
+}
+
+pub spec data Chain { triangles: List<Int> }
+
+// The point is on each of the chain's triangles, and each shares an edge with the next that has no
+// door.
+pub spec fn Chain.links(self, blueprint: Blueprint, point: Point, first: Int, last: Int) -> Bool {
+  @triangles.size > 0
+    and @triangles[0] == first
+    and @triangles[@triangles.size - 1] == last
+    and (every number in @triangles { blueprint.is_under(number, point) })
+    and every i in 1..@triangles.size { blueprint.joins(@triangles[i - 1], @triangles[i], none) }
+}
+
+pub spec fn Blueprint.links_at(self, point: Point, first: Int, last: Int) -> Bool {
+  opaque
+  any chain: Chain { chain.links(self, point, first, last) }
+}
+
+// Each triangle that the point is on can be reached from each other one, by way of those alone.
+pub spec fn Blueprint.is_clear(self, point: Point) -> Bool {
+  opaque
+  every first in 0..@triangles.size {
+    every last in 0..@triangles.size {
+      if @is_under(first, point) and @is_under(last, point) { @links_at(point, first, last) }
+    }
+  }
+}
+
+pub spec fn Ladder.is_clear(self, blueprint: Blueprint) -> Bool {
+  blueprint.is_clear(@bottom) and blueprint.is_clear(@top)
+}
+
 // Why a blueprint can't be used. Each number is a position in one of its lists.
 pub type Flaw =
   | unknown_vertex(triangle: Size, vertex: Size)
@@ -100,6 +138,9 @@ pub type Level {
   }
 
   claim @index.covers(@triangles)
+
+  // A ladder's end is on one floor, and on one side of each wall and door.
+  claim every ladder in @blueprint.ladders { ladder.is_clear(@blueprint) }
 
 pub spec fn is_between(
   blueprint: Blueprint,

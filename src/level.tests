@@ -1,4 +1,6 @@
-import ./samples { at }
+import random
+import ./floor_model
+import ./samples { Layout, Terrain, World, at, point_in }
 
 //   3---2
 //   |1/0|
@@ -56,4 +58,59 @@ test "misplaced doors and ladders are refused" {
   (bottom, top) = each((at(0, 0), at(0, 0, 3)), (at(0, 0, -3), at(0, 0)))
   ladder = Ladder { name: "ladder", bottom, top }
   expect Level.build(Blueprint { ..square(), ladders: [ladder] }) fails :ladder_off_floor(0)
+}
+
+// A world's floor and doors, with ladders that end anywhere, and now and then in the air.
+fn with_any_ladders(seed: u32, terrain: Terrain, layout: Layout) -> Blueprint {
+  var rng = random.new(seed), blueprint = World(seed, terrain, layout).level.blueprint
+  blueprint.ladders = List.filled_by(1 + rng.below(4), _ => {
+    [bottom, top] = List.filled_by(2, _ => {
+      point = point_in(blueprint, edit rng, layout.hovers)
+      if rng.chance(0.1) { Point { ..point, z: point.z - point.z.sign() * 600 } } else { point }
+    }) else never
+
+    Ladder { name: "ladder", bottom, top }
+  })
+
+  blueprint
+}
+
+fn verdict_of_model(blueprint: Blueprint) -> Text {
+  for number, ladder in blueprint.ladders {
+    ends = [ladder.bottom, ladder.top]
+    if ends.any(end => floor_model.triangles_at(blueprint, end).is_empty()) {
+      return "ladders[{number}]: one of its ends isn't on the floor"
+    }
+
+    if not ends.all(end => floor_model.is_clear(blueprint, end)) {
+      return "ladders[{number}]: one of its ends is on two floors, or on both sides of a wall or a door"
+    }
+  }
+
+  "accepted"
+}
+
+fn verdict(blueprint: Blueprint) -> Text {
+  _ = Level.build(blueprint) catch flaw { return "{flaw}" }
+  "accepted"
+}
+
+test "a level is refused just when a ladder's end is off the floor or isn't clear" (
+  seed: u32,
+  terrain: Terrain,
+  layout: Layout,
+) {
+  blueprint = with_any_ladders(seed, terrain, layout)
+  expect verdict(blueprint) == verdict_of_model(blueprint)
+}
+
+test "random ladders are often accepted, and often refused for each reason" {
+  verdicts = List.filled_by(
+    120,
+    seed => verdict(with_any_ladders(u32(seed), Terrain.all[seed % 3], Layout.numbered(seed))),
+  )
+
+  for words in ["accepted", "isn't on the floor", "both sides"] {
+    expect verdicts.count(text => text.contains(words)) > 15
+  }
 }

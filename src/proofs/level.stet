@@ -63,3 +63,19 @@ proof fn joined_by_a_side(
       or leads_to(owners, doorways, (c, a), second, door)
   }
 }
+
+pub spec fn are_drawn(blueprint: Blueprint, triangles: [Triangle]) -> Bool {
+  triangles.size == blueprint.triangles.size
+    and every number, triangle in triangles { blueprint.draws(number, triangle) }
+}
+
+// Only one of a triangle's two directions is counterclockwise.
+pub proof fn under_is_held(blueprint: Blueprint, triangles: [Triangle], number: Int, point: Point) {
+  require are_drawn(blueprint, triangles)
+  claim blueprint.is_under(number, point)
+    == (0 <= number < triangles.size and is_point_on(triangles[number], point))
+
+  prove every triangle: Triangle {
+    if blueprint.draws(number, triangle) { triangle == triangles[number] }
+  }
+}

@@ -28,3 +28,9 @@ pub proof fn ends_of_line(triangle: Triangle, from: Point, to: Point, along: Fra
 
   margins_blend(triangle, from, to, along)
 }
+
+pub proof fn line_of_one_point(triangle: Triangle, point: Point, along: Fraction) {
+  claim is_on(triangle, point, point, along) == triangle.holds(point)
+
+  margins_blend(triangle, point, point, along)
+}

@@ -97,3 +97,61 @@ proof fn reached_on_floor(level: Level, route: Route, legs: Int, triangle: Int) 
     }
   }
 }
+
+proof fn chain_is_walked(
+  level: Level,
+  point: Point,
+  chain: Chain,
+  first: Int,
+  last: Int,
+  steps: Int,
+) {
+  require chain.links(level.blueprint, point, first, last) and 0 <= steps < chain.triangles.size
+  claim can_walk(
+    level,
+    Line { from: point, to: point },
+    Footing { triangle: first, along: line_start },
+    Footing { triangle: chain.triangles[steps], along: line_end },
+  )
+
+  line = Line { from: point, to: point }
+  start = Footing { triangle: first, along: line_start }
+  here = Footing { triangle: chain.triangles[steps], along: line_end }
+  has_floor_on_the_spot(level, point, here.triangle)
+  if steps == 0 {
+    can_stay(level, line, start)
+    walk_goes_on(level, line, start, start, here)
+  } else {
+    previous = Footing { triangle: chain.triangles[steps - 1], along: line_end }
+    chain_is_walked(level, point, chain, first, last, steps - 1)
+    has_floor_on_the_spot(level, point, previous.triangle)
+    walk_goes_on(level, line, start, previous, here)
+  }
+}
+
+proof fn has_floor_on_the_spot(level: Level, point: Point, triangle: Int) {
+  require level.blueprint.is_under(triangle, point)
+  claim every along: Fraction {
+    has_floor(level, Line { from: point, to: point }, triangle, along)
+  } by {
+    under_is_held(level.blueprint, level.triangles, triangle, point)
+    line_of_one_point(level.triangles[triangle], point, along)
+  }
+}
+
+proof fn clear_point_is_crossed(level: Level, point: Point, first: Int, last: Int) {
+  require level.blueprint.is_clear(point)
+  require stands(level, first, point) and stands(level, last, point)
+  claim can_step_across(level, point, first, last)
+
+  under_is_held(level.blueprint, level.triangles, first, point)
+  under_is_held(level.blueprint, level.triangles, last, point)
+  prove level.blueprint.links_at(point, first, last)
+  prove every chain: Chain {
+    if chain.links(level.blueprint, point, first, last) {
+      can_step_across(level, point, first, last)
+    }
+  } by {
+    chain_is_walked(level, point, chain, first, last, chain.triangles.size - 1)
+  }
+}
