@@ -88,8 +88,36 @@ pub spec fn Blueprint.is_clear(self, point: Point) -> Bool {
   }
 }
 
+spec fn Blueprint.has_floor_at(self, point: Point) -> Bool {
+  any number in 0..@triangles.size { @is_under(number, point) }
+}
+
+spec fn Ladder.is_on_floor(self, blueprint: Blueprint) -> Bool {
+  blueprint.has_floor_at(@bottom) and blueprint.has_floor_at(@top)
+}
+
 pub spec fn Ladder.is_clear(self, blueprint: Blueprint) -> Bool {
   blueprint.is_clear(@bottom) and blueprint.is_clear(@top)
+}
+
+spec fn Blueprint.has_good_ladders_before(self, end: Int) -> Bool {
+  every number, ladder in @ladders {
+    if number < end { ladder.is_on_floor(self) and ladder.is_clear(self) }
+  }
+}
+
+// If the flaw names a ladder, it's the first bad one, and has that fault.
+spec fn Flaw.is_true_of_ladders(self, blueprint: Blueprint) -> Bool {
+  match self {
+    :ladder_off_floor(number) => blueprint.has_good_ladders_before(number)
+      and blueprint.ladders.get(number) is some(ladder)
+      and not ladder.is_on_floor(blueprint)
+    :unclear_ladder(number) => blueprint.has_good_ladders_before(number)
+      and blueprint.ladders.get(number) is some(ladder)
+      and ladder.is_on_floor(blueprint)
+      and not ladder.is_clear(blueprint)
+    else => true
+  }
 }
 
 // Why a blueprint can't be used. Each number is a position in one of its lists.
@@ -100,6 +128,7 @@ pub type Flaw =
   | misplaced_door(door: Size)
   | shared_doorway(first: Size, second: Size)
   | ladder_off_floor(ladder: Size)
+  | unclear_ladder(ladder: Size)
 
 Flaw is Shown {
   fn text(self) -> LogLine {
@@ -111,6 +140,8 @@ Flaw is Shown {
       :misplaced_door(door) => "doors[{door}]: it isn't on an edge that two triangles share"
       :shared_doorway(first, second) => "doors[{second}]: it's on the same edge as doors[{first}]"
       :ladder_off_floor(ladder) => "ladders[{ladder}]: one of its ends isn't on the floor"
+      :unclear_ladder(ladder) =>
+        "ladders[{ladder}]: one of its ends is on two floors, or on both sides of a wall or a door"
     }
   }
 }
@@ -177,6 +208,13 @@ pub spec fn are_exits_of(blueprint: Blueprint, exits: [List<Exit>]) -> Bool {
 pub fn Level.build(take blueprint: Blueprint) -> Level {
   claim if succeeds { result.blueprint == old blueprint }
 
+  // It's refused for its ladders exactly when one has an end that's off the floor or isn't clear.
+  claim if succeeds {
+    result.blueprint.has_good_ladders_before(result.blueprint.ladders.size)
+  }
+
+  claim if fails flaw { flaw.is_true_of_ladders(old blueprint) }
+
   corners = List.filled_by(blueprint.triangles.size, number => counterclockwise(blueprint, number))
   vertices = blueprint.vertices[..]
   triangles = corners.map(three => Triangle {
@@ -187,16 +225,8 @@ pub fn Level.build(take blueprint: Blueprint) -> Level {
 
   exits = link(blueprint, corners)
   index = TriangleIndex.new(triangles)
-  level = Level { blueprint, triangles, exits, index }
-
-  for number, ladder in level.blueprint.ladders {
-    if level.triangles_under(ladder.bottom).is_empty()
-        or level.triangles_under(ladder.top).is_empty() {
-      fail Flaw.ladder_off_floor(number)
-    }
-  }
-
-  level
+  check_ladders(blueprint, triangles, exits, index)
+  Level { blueprint, triangles, exits, index }
 }
 
 // Returns the triangles that a character at this point is standing on.
@@ -206,7 +236,82 @@ pub fn Level.triangles_under(self, point: Point) -> List<Size> {
     if triangle.holds(point) { result.has(number) }
   }
 
-  @index.near(point).filter(number => @triangles[number].holds(point))
+  holders(@triangles, @index, point)
+}
+
+fn holders(triangles: [Triangle], index: TriangleIndex, point: Point) -> List<Size> {
+  proved require index.covers(triangles)
+  claim are_holders(triangles, point, result)
+
+  index.near(point).filter(number => triangles[number].holds(point))
+}
+
+// A character may step off a ladder onto any triangle at its end, since the file can't say which
+// one is meant. So nothing may lie between them.
+fn check_ladders(
+  blueprint: Blueprint,
+  triangles: [Triangle],
+  exits: [List<Exit>],
+  index: TriangleIndex,
+) {
+  proved require are_drawn(blueprint, triangles) and index.covers(triangles)
+  proved require exits.size == triangles.size and are_exits_of(blueprint, exits)
+  claim if succeeds { blueprint.has_good_ladders_before(blueprint.ladders.size) }
+  claim if fails flaw { flaw.is_true_of_ladders(blueprint) }
+
+  for number, ladder in blueprint.ladders {
+    invariant blueprint.has_good_ladders_before(number)
+
+    bottom = holders(triangles, index, ladder.bottom)
+    top = holders(triangles, index, ladder.top)
+    proof holders_are_under(blueprint, triangles, ladder.bottom, bottom)
+    proof holders_are_under(blueprint, triangles, ladder.top, top)
+    if bottom.is_empty() or top.is_empty() { fail Flaw.ladder_off_floor(number) }
+    if not (is_clear(blueprint, exits, ladder.bottom, bottom)
+        and is_clear(blueprint, exits, ladder.top, top)) {
+      fail Flaw.unclear_ladder(number)
+    }
+  }
+}
+
+// Whether open edges lead from the first of the triangles that the point is on to all the rest, by
+// way of no others.
+fn is_clear(blueprint: Blueprint, exits: [List<Exit>], point: Point, triangles: [Size]) -> Bool {
+  proved require exits.size == blueprint.triangles.size and are_exits_of(blueprint, exits)
+  proved require not triangles.is_empty() and are_under(blueprint, point, triangles)
+  claim result == blueprint.is_clear(point)
+
+  first = triangles[0]
+  var unreached = Set.of(triangles), pending: List<Size> = [first]
+  unreached.swap_remove(first)
+  proof links_itself(blueprint, point, first)
+  while pending.pop() is some(triangle) {
+    invariant is_search_from(blueprint, point, first, triangles, unreached, pending)
+
+    // A triangle's neighbors have all been reached, unless it's waiting for that.
+    invariant every number in triangles {
+      unreached.has(number) or pending.has(number) or is_sealed_from(exits[number], unreached)
+    }
+
+    for i, exit in exits[triangle] {
+      invariant is_search_from(blueprint, point, first, triangles, unreached, pending)
+      invariant not unreached.has(triangle) and is_sealed_from(exits[triangle][..i], unreached)
+      invariant every number in triangles {
+        number == triangle
+          or unreached.has(number)
+          or pending.has(number)
+          or is_sealed_from(exits[number], unreached)
+      }
+
+      if exit.door is none and unreached.swap_remove(exit.to) {
+        proof link_goes_on(blueprint, point, first, triangle, exit.to)
+        pending.push(exit.to)
+      }
+    }
+  }
+
+  proof search_decides(blueprint, point, exits, first, triangles, unreached)
+  unreached.is_empty()
 }
 
 fn counterclockwise(blueprint: Blueprint, triangle: Size) -> [Size; 3] {
@@ -231,6 +336,10 @@ fn sides(corners: [Size; 3]) -> [(Size, Size); 3] {
 fn link(blueprint: Blueprint, corners: [[Size; 3]]) -> List<List<Exit>> {
   proved require corners.size == blueprint.triangles.size
   proved require every number, three in corners { is_turned(blueprint, number, three) }
+  claim if fails flaw {
+    flaw is :overlap(_, _) | :misplaced_door(_) | :shared_doorway(_, _)
+  }
+
   claim if succeeds {
     result.size == corners.size and are_exits_of(blueprint, result)
   }
@@ -265,6 +374,7 @@ fn link(blueprint: Blueprint, corners: [[Size; 3]]) -> List<List<Exit>> {
 
 fn owners_of_sides(corners: [[Size; 3]]) -> Map<(Size, Size), Size> {
   claim if succeeds { are_owners(corners, result) }
+  claim if fails flaw { flaw is :overlap(_, _) }
 
   var owners = Map<(Size, Size), Size>()
   for triangle, three in corners {
@@ -288,6 +398,7 @@ fn owners_of_sides(corners: [[Size; 3]]) -> Map<(Size, Size), Size> {
 
 fn doors_on_sides(doors: [Door], owners: Map<(Size, Size), Size>) -> Map<(Size, Size), Size> {
   claim if succeeds { are_doorways(doors, result) }
+  claim if fails flaw { flaw is :misplaced_door(_) | :shared_doorway(_, _) }
 
   var doorways = Map<(Size, Size), Size>()
   for number, door in doors {

@@ -1,6 +1,6 @@
 import random
 import ./floor_model
-import ./samples { Layout, Terrain, World, at, point_in }
+import ./samples { Layout, Terrain, World, at, grid, point_in }
 
 //   3---2
 //   |1/0|
@@ -58,6 +58,25 @@ test "misplaced doors and ladders are refused" {
   (bottom, top) = each((at(0, 0), at(0, 0, 3)), (at(0, 0, -3), at(0, 0)))
   ladder = Ladder { name: "ladder", bottom, top }
   expect Level.build(Blueprint { ..square(), ladders: [ladder] }) fails :ladder_off_floor(0)
+}
+
+//   6---7---8
+//   |   |   |
+//   3---4---5
+//   |   |   |
+//   0---1---2
+fn yard(doors: [Door], ladder_end: Point) -> Blueprint {
+  ladder = Ladder { name: "ladder", bottom: at(0.5, 0.1), top: ladder_end }
+  Blueprint { ..grid(["..", ".."]), doors, ladders: [ladder] }
+}
+
+test "a door's post is clear only if there's a way around it on the spot" {
+  expect Level.build(yard([door(1, 4)], at(1, 1))).blueprint.ladders.size == 1
+  expect Level.build(yard([door(1, 4), door(4, 7)], at(1, 1))) fails :unclear_ladder(0)
+
+  // These two sides are joined too, but only by way of other triangles.
+  end = each(at(1, 0), at(1, 0.999))
+  expect Level.build(yard([door(1, 4)], end)) fails :unclear_ladder(0)
 }
 
 // A world's floor and doors, with ladders that end anywhere, and now and then in the air.

@@ -1,5 +1,5 @@
 import ./geometry { Coordinate, distance }
-import ./level { Blueprint, Door, Ladder }
+import ./level { Blueprint, Door }
 import ./route { Move }
 import ./samples { Layout, Terrain, World }
 
@@ -64,31 +64,33 @@ test "a ladder is climbed both ways, and without it there's no way up" {
 }
 
 // A square room with a door along its diagonal, and a loft that's four meters above it.
-fn split_room(ladders: [Ladder], width: Coordinate = 40_000) -> Level {
+fn split_room(width: Coordinate = 40_000) -> Level {
   ground = [at(0, 0), at(width, 0), at(width, width), at(0, width)]
   Level.build(Blueprint {
     vertices: ground[..] + ground[..3].map(corner => Point { ..corner, z: 40_000 }),
     triangles: [[0, 1, 2], [0, 2, 3], [4, 5, 6]],
     doors: [Door { name: "door", posts: [0, 2] }],
-    ladders,
   })
 }
 
-fn links_between(level: Level, from: Point, to: Point) -> List<Move>? {
-  var finder = finder_for(level)
+// A level can't have a ladder in a doorway, so any ladder is given straight to the C module.
+fn links_between(level: Level, from: Point, to: Point, ladders: [LadderEnds] = []) -> List<Move>? {
+  Blueprint { vertices, triangles, doors, .. } = level.blueprint
+  corners = triangles.flat_map(three => copy three[..])
+  var finder = Finder.open(vertices, corners, doors[0].posts, ladders)
   (try finder.find(spot(level, from), spot(level, to))).old_route().links()
 }
 
 // By way of the door's middle is just as far, and rounding once made it seem the shorter way.
 test "a walk along a doorway doesn't use the door, even to or from a ladder" {
-  (room, loft) = (split_room([]), at(30_000, 10_000, 40_000))
+  (room, loft) = (split_room(), at(30_000, 10_000, 40_000))
   doorway = List.filled_by(41, i => at(1000 * i, 1000 * i))
   for first in doorway {
-    with_ladder = split_room([Ladder { name: "ladder", bottom: first, top: loft }])
+    ladder = LadderEnds { bottom: spot(room, first), top: spot(room, loft) }
     for second in doorway {
       expect links_between(room, first, second) == []
-      expect links_between(with_ladder, second, loft) == [:ladder(0)]
-      expect links_between(with_ladder, loft, second) == [:ladder(0)]
+      expect links_between(room, second, loft, [ladder]) == [:ladder(0)]
+      expect links_between(room, loft, second, [ladder]) == [:ladder(0)]
     }
   }
 }
@@ -96,16 +98,16 @@ test "a walk along a doorway doesn't use the door, even to or from a ladder" {
 // In so wide a doorway, the detour from a millimeter beside it is too small for a float to show.
 test "a walk with only one end in a doorway doesn't use the door" {
   (width, loft) = (1_000_000_000, at(30_000, 10_000, 40_000))
-  room = split_room([], width)
+  room = split_room(width)
   for i in 0..20 {
     doorway = at(i * 10_000_010, i * 10_000_010)
-    with_ladder = split_room([Ladder { name: "ladder", bottom: doorway, top: loft }], width)
+    ladder = LadderEnds { bottom: spot(room, doorway), top: spot(room, loft) }
     for j in 60..80 {
       beside = at(j * 10_000_030, j * 10_000_030 + 10)
       expect links_between(room, doorway, beside) == []
         and links_between(room, beside, doorway) == []
-      expect links_between(with_ladder, beside, loft) == [:ladder(0)]
-      expect links_between(with_ladder, loft, beside) == [:ladder(0)]
+      expect links_between(room, beside, loft, [ladder]) == [:ladder(0)]
+      expect links_between(room, loft, beside, [ladder]) == [:ladder(0)]
     }
   }
 }

@@ -1,5 +1,6 @@
 // Levels for the other tests to use.
 import random
+import ./floor_model
 import ./geometry { Coordinate, Point, max_coordinate }
 import ./level { Blueprint, Door, Ladder, Level }
 import ./route { Leg, Route }
@@ -64,7 +65,8 @@ pub fn World.new(seed: u32, terrain: Terrain, layout: Layout = Layout {}) -> Wor
   }
 
   for number in 0..rng.below(4) {
-    (bottom, top) = two_points_in(blueprint, edit rng, layout.hovers)
+    bottom = clear_point_in(blueprint, edit rng, layout.hovers)
+    top = clear_point_in(blueprint, edit rng, layout.hovers)
     blueprint.ladders.push(Ladder { name: "ladder {number}", bottom, top })
   }
 
@@ -174,6 +176,14 @@ fn placed(coordinates: [Int], site: Site, limit: Int) -> List<Int> {
 
 fn two_points_in(blueprint: Blueprint, edit rng: random.Rng, hovers: Bool) -> (Point, Point) {
   (point_in(blueprint, edit rng, hovers), point_in(blueprint, edit rng, hovers))
+}
+
+// A point where a ladder may end.
+fn clear_point_in(blueprint: Blueprint, edit rng: random.Rng, hovers: Bool) -> Point {
+  loop {
+    point = point_in(blueprint, edit rng, hovers)
+    if floor_model.is_clear(blueprint, point) { return point }
+  }
 }
 
 // The point is often on an edge or a vertex. If it hovers, it's often as far off as it can be.
