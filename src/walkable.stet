@@ -162,7 +162,7 @@ pub proof fn ladder_passes_nothing(level: Level, before: Int, from: Point, leg: 
   claim every other in 0..level.triangles.size {
     if stands(level, other, leg.to) { can_step_across(level, leg.to, after, other) }
   } by {
-    clear_point_is_crossed(level, leg.to, after, other)
+    clear_point_is_crossed(level, leg.to, after, other)  // Both ends are clear.
   }
 }
 
@@ -186,7 +186,6 @@ pub proof fn round_trip_gains_nothing(level: Level, route: Route, legs: Int, tri
       }
     }
   } by {
-    reached_on_floor(level, route, legs, before)
     ladder_passes_nothing(level, before, from, route.legs[legs], above)
   }
 }

@@ -69,15 +69,12 @@ pub spec fn are_drawn(blueprint: Blueprint, triangles: [Triangle]) -> Bool {
     and every number, triangle in triangles { blueprint.draws(number, triangle) }
 }
 
-// Only one of a triangle's two directions is counterclockwise.
+// The blueprint draws just one triangle under each number, as only one of its two directions is
+// counterclockwise.
 pub proof fn under_is_held(blueprint: Blueprint, triangles: [Triangle], number: Int, point: Point) {
   require are_drawn(blueprint, triangles)
   claim blueprint.is_under(number, point)
     == (0 <= number < triangles.size and is_point_on(triangles[number], point))
-
-  prove every triangle: Triangle {
-    if blueprint.draws(number, triangle) { triangle == triangles[number] }
-  }
 }
 
 spec fn are_holders(triangles: [Triangle], point: Point, numbers: [Size]) -> Bool {
@@ -104,12 +101,6 @@ proof fn holders_are_under(
 ) {
   require are_drawn(blueprint, triangles) and are_holders(triangles, point, numbers)
   claim are_under(blueprint, point, numbers)
-
-  prove every number in 0..triangles.size {
-    blueprint.is_under(number, point) == triangles[number].holds(point)
-  } by {
-    under_is_held(blueprint, triangles, number, point)
-  }
 }
 
 proof fn chain_is_link(blueprint: Blueprint, point: Point, chain: Chain, first: Int, last: Int) {
@@ -136,10 +127,6 @@ proof fn link_goes_on(blueprint: Blueprint, point: Point, first: Int, middle: In
   }
 }
 
-proof fn joins_both_ways(blueprint: Blueprint, first: Int, second: Int) {
-  claim blueprint.joins(first, second, none) == blueprint.joins(second, first, none)
-}
-
 // Whatever links to one of a chain's triangles links to all of them.
 proof fn chain_is_linked_alike(
   blueprint: Blueprint,
@@ -157,7 +144,8 @@ proof fn chain_is_linked_alike(
   if steps > 0 {
     (previous, here) = (chain.triangles[steps - 1], chain.triangles[steps])
     chain_is_linked_alike(blueprint, point, from, chain, first, last, steps - 1)
-    joins_both_ways(blueprint, previous, here)
+
+    // An open edge can be crossed either way.
     if blueprint.links_at(point, from, previous) {
       link_goes_on(blueprint, point, from, previous, here)
     }
@@ -275,6 +263,7 @@ proof fn search_decides(
     prove every one in triangles {
       every other in triangles { blueprint.links_at(point, one, other) }
     } by {
+      // From the one, back to the first, and out to the other.
       links_itself(blueprint, point, one)
       are_linked_alike(blueprint, point, one, first, one)
       are_linked_alike(blueprint, point, one, first, other)

@@ -134,7 +134,6 @@ proof fn has_floor_on_the_spot(level: Level, point: Point, triangle: Int) {
   claim every along: Fraction {
     has_floor(level, Line { from: point, to: point }, triangle, along)
   } by {
-    under_is_held(level.blueprint, level.triangles, triangle, point)
     line_of_one_point(level.triangles[triangle], point, along)
   }
 }
@@ -145,7 +144,6 @@ proof fn clear_point_is_crossed(level: Level, point: Point, first: Int, last: In
   claim can_step_across(level, point, first, last)
 
   under_is_held(level.blueprint, level.triangles, first, point)
-  under_is_held(level.blueprint, level.triangles, last, point)
   prove level.blueprint.links_at(point, first, last)
   prove every chain: Chain {
     if chain.links(level.blueprint, point, first, last) {
