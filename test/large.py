@@ -78,5 +78,29 @@ def one_long_hall():
     assert line["path"] == "new" and len(line["waypoints"]) == 2
 
 
+def ladder_at_a_hub(spokes):
+    """Every triangle of the floor is under the ladder's foot, and it takes two doors to part them."""
+    half = spokes // 2
+    rim = [[x, -1, 0] for x in range(half)] + [[x, 1, 0] for x in reversed(range(half))]
+    hub, loft = [1, 0, 0], [[0, 0, 3], [2, 0, 3], [0, 2, 3]]
+    level = {
+        "vertices": rim + [hub] + loft,
+        "triangles": [[spokes, i, (i + 1) % spokes] for i in range(spokes)]
+        + [[spokes + 1, spokes + 2, spokes + 3]],
+        "doors": [{"name": "first", "edge": [spokes, 0]}],
+        "ladders": [{"name": "up", "bottom": hub, "top": [1, 0, 3]}],
+    }
+    [line] = run(level, [{"name": "down", "from": [0, 0, 3], "to": [1, 0.5, 0]}])
+    assert line["new_length"] == 4.5
+
+    level["doors"].append({"name": "second", "edge": [spokes, half]})
+    try:
+        run(level, [])
+        raise AssertionError("the level was accepted")
+    except subprocess.CalledProcessError as error:
+        assert error.returncode == 2 and error.stdout == b""
+
+
 hills_with_pillars(size=300, trip_count=200)
 one_long_hall()
+ladder_at_a_hub(spokes=200_000)
