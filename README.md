@@ -44,21 +44,40 @@ trips. Give `-` for the trips to read them from standard input.
 - A point is on the floor if it's within 5 cm above or below a triangle, edges included.
 - A character is a point, so draw the floor already shrunk by its radius.
 
-A path is taut within its corridor, which the old module chooses by midpoints. So in a room of many
-small triangles it can keep a slight bend. On a flat grid, the old paths were 19% longer than a
-beeline, and the new ones 2%. A level of a million triangles loads in 3 seconds and takes 550 MB,
-and a random trip in it takes about a tenth of a second, nearly all of it in the old search.
+Both ends of every ladder have to be *clear*, or the level is refused, even if no trip uses that
+ladder. An end is clear if all the triangles that it's on can be reached from each other, using only
+those triangles, over shared edges that have no door.
+
+- It's clear inside one triangle, on an ordinary shared edge or vertex, on the floor's outer rim and
+  at the free tip of a thin wall.
+- It isn't clear on a thin wall, in a doorway, at a door's post where walls close the way around,
+  where rooms touch only at a corner, or within 5 cm of two floors. The file can't say which side is
+  meant, and it doesn't help that the two are joined somewhere else.
+
+Moving the ladder's end onto one side cures it. Beside a wall or a door, a millimeter is enough.
+Between two floors, put it more than 5 cm from the other one.
+
+A path is taut within its corridor, which the old module chooses by midpoints. So in an empty room
+of small triangles most paths keep a bend, and a few are over 10% longer than a beeline. On a flat
+grid, the old paths were 19% longer than a beeline, and the new ones 2%. A level of a million
+triangles loads in 3 seconds and takes 550 MB, and a random trip in it takes about a tenth of a
+second, nearly all of it in the old search.
 
 ## What's proved
 A path is *walkable* if a character can follow it over the triangles of the level's file. It stays
 within 5 cm of one triangle at a time, at every point of each line. It changes triangles only on an
 edge that the two share, and if that edge has a door, only by pausing in that doorway. It climbs a
-ladder from one end to the other, and may step off onto any triangle that's there. So a ladder that
-ends exactly on a thin wall or in a doorway is a way past it (see NOTES.md).
+ladder from one end to the other, and may step off onto any triangle that's there.
 [src/walkable.stet](src/walkable.stet) has the exact words.
 
 - The level has just the file's triangles, doors and ladders, and the trips just the file's names
   and ends. This starts from what Stet's JSON reader returns.
+- A level is only accepted if every ladder's ends are on the floor and clear. If it's refused for a
+  ladder, that's the first bad one, and the reason that's chosen is true of it, with an end off the
+  floor coming first.
+- A ladder takes a character nowhere but to its other end. At both ends, the character could step
+  across to any triangle that's there, without moving or using a door. So climbing it and coming
+  straight back gets a character nowhere that it couldn't step to on the spot.
 - The floor check passes every walkable path, and no other.
 - Straightening keeps the old path's two ends, and each door and ladder in its order and its place.
 - A trip is refused as off the floor exactly when an end is. Otherwise the C module is asked once,
@@ -90,7 +109,8 @@ The proofs are about runs that finish, and don't rule out a panic.
   follows the slopes. On a sheer slope or a sliver of a triangle, rounding a waypoint to 0.1 mm can
   put it off the floor, and the old path is then used.
 - Measuring a path's length. The proofs about "longer" take that measure as it is.
-- Which files are refused, and that a good level is accepted.
+- Which files are refused for anything but their ladders, that a good level is accepted, and the
+  wording of each refusal.
 - Turning a length into meters, and that each number has exactly the right digits.
 - Each printed line is that of its own trip, in order, and the command exits with the right code.
 
