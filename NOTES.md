@@ -10,12 +10,19 @@ None.
 3. A character uses the same ladders and doors as before, in the same order, and pauses at each.
 4. No path is longer than the old one.
 5. A new path that is longer, or fails the floor check, gives way to the old one. No other does.
-6. A path is taut: seen from above, it's the shortest way through its corridor from pause to pause.
+   That settles the path that a trip gets without `--direct`.
+6. A new path is taut: seen from above, it's the shortest way through its corridor from pause to
+   pause.
 7. A ladder never takes a character past a wall or a door, or onto another floor, except by going
    from its one end to its other. Climbing it and coming straight back gets a character nowhere that
    it couldn't step to on the spot.
 8. A level is refused for its ladders exactly when one has an end that's off the floor or not clear.
    README.md says what's clear.
+9. Rules 1 to 4 hold with `--direct` too, and no trip loses its path, or gets a longer one, because
+   of it. A direct path gives way only if it's longer than the path that the trip gets without the
+   option, or fails the floor check.
+10. Seen from above, and rounding aside, a direct path bends only at a pause, or around a wall's
+    corner or a door's post. It keeps no change of slope that it could do without.
 
 ## Other rules
 - The module in oldnav/ stands as the old module.
@@ -25,7 +32,7 @@ None.
 - A character is a point, so a taut path touches corners. It pauses in the middle of a door's edge.
 - A path that's longer gives way as a whole. A path is taut from above, so on stairs it can be
   longer than the old one, and the whole trip then keeps its zigzag.
-- A path stays in the old corridor, even where a straight line is open.
+- A new path stays in the old corridor, even where a straight line is open.
 - A route that's equally short on the old module's measure may be chosen either way, but the same
   input always gives the same output.
 - A trip that starts or ends exactly in a doorway, or on a thin wall, counts as being on whichever
@@ -36,6 +43,10 @@ None.
 - A new path that's exactly as long as the old one is used.
 - A waypoint on a change of slope is rounded to 0.1 mm. A stretch that has one goes through any
   vertex that it would pass within 0.1 mm in x and y, so that the rounding can't cut that corner.
+- A stretch of a direct path is the straight line whenever the floor leads along it. Otherwise it's
+  the old path pulled tight, with only walls, holes and doors to catch it.
+- A direct path goes through each door in the old path's direction. Any other door is a wall to it.
+- A direct path that's exactly as long as the trip's other path is used.
 - A trip's own ends are never moved, even if they're a little above or below the floor.
 - The whole run is refused, with nothing printed, for an unknown field, a triangle with no area from
   above, two triangles on the same side of a shared edge, a door that isn't on a shared edge, two
