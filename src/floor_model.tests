@@ -122,6 +122,19 @@ pub fn follow(blueprint: Blueprint, before: [Size], from: Point, leg: Leg) -> Li
   on
 }
 
+// Whether the floor leads along the line from one of `starts` to one of `goals`, seen from above.
+pub fn is_line_open(
+  blueprint: Blueprint,
+  starts: [Size],
+  from: Point,
+  to: Point,
+  goals: [Size],
+) -> Bool {
+  flat = Blueprint { ..blueprint, vertices: blueprint.vertices.map(v => Point { ..v, z: 0 }) }
+  leg = Leg { to: Point { ..to, z: 0 }, move: :walk }
+  follow(flat, starts, Point { ..from, z: 0 }, leg).any(triangle => goals.has(triangle))
+}
+
 pub fn allows(blueprint: Blueprint, route: Route) -> Bool {
   var on = triangles_at(blueprint, route.start), from = route.start
   for leg in route.legs {

@@ -15,6 +15,9 @@ pub type Coordinate = Int where -max_coordinate <= it <= max_coordinate
 // z is up.
 pub data Point { x: Coordinate, y: Coordinate, z: Coordinate }
 
+// The point as it's seen from above.
+pub fn Point.flattened(self) -> Point { Point { ..self, z: 0 } }
+
 // Seen from above, this is positive if `point` is to the left of the line from `from` to `to`,
 // negative if it's to the right, and zero if it's on the line. Its size is twice the area between
 // the three.
@@ -27,6 +30,10 @@ pub const height_tolerance = 50 * units_per_millimeter
 
 // Seen from above, the corners go counterclockwise.
 pub data Triangle { a: Point, b: Point, c: Point } where leftness(a, b, c) > 0
+
+pub fn Triangle.flattened(self) -> Triangle {
+  Triangle { a: @a.flattened(), b: @b.flattened(), c: @c.flattened() }
+}
 
 // The triangle has an edge between these points, and lies to its left.
 pub spec fn Triangle.has_side(self, from: Point, to: Point) -> Bool {
