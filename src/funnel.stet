@@ -8,9 +8,9 @@ pub data Portal { left: Point, right: Point }
 // A point where the path bends, and how many portals lie behind it.
 pub data Corner { point: Point, portals_passed: Size }
 
-table Side | sign: Int {
-  left     | 1
-  right    | -1
+pub table Side | sign: Int {
+  left         | 1
+  right        | -1
 }
 
 // The path is settled as far as the last corner of `taut`, which is the funnel's apex. `left` and

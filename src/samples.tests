@@ -2,7 +2,7 @@
 import random
 import ./floor_model
 import ./geometry { Coordinate, Point, max_coordinate }
-import ./level { Blueprint, Door, Ladder, Level }
+import ./level { Blueprint, Door, Exit, Ladder, Level }
 import ./route { Leg, Route }
 
 pub const meter = 10_000
@@ -19,6 +19,14 @@ pub fn at(x: F64, y: F64, z: F64 = 0) -> Point { Point { x: units(x), y: units(y
 
 pub fn walk(points: [Point]) -> Route {
   Route { start: points[0], legs: points[1..].map(to => Leg { to, move: :walk }) }
+}
+
+// The exits that lead from each of the triangles to the next.
+pub fn exits_along(level: Level, triangles: [Size]) -> List<Exit> {
+  List.filled_by(triangles.size - 1, i => {
+    exits = level.exits[triangles[i]]
+    exits.first_where(exit => exit.to == triangles[i + 1]) else panic("they're neighbors")
+  })
 }
 
 // A regular grid has many points in line with each other, which is where geometry tends to go
