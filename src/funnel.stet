@@ -1,9 +1,14 @@
 // The funnel algorithm, in Lee and Preparata's form, which takes linear time. It finds the shortest
 // way through a run of triangles, as seen from above.
 import ./geometry { Point, leftness }
+import ./level { Exit, Level }
 
 // An edge that the path has to cross, with its ends as the character sees them on the way through.
 pub data Portal { left: Point, right: Point }
+
+pub fn Portal.at(level: Level, exit: Exit) -> Portal {
+  Portal { left: level.blueprint.vertices[exit.left], right: level.blueprint.vertices[exit.right] }
+}
 
 // A point where the path bends, and how many portals lie behind it.
 pub data Corner { point: Point, portals_passed: Size }
@@ -11,6 +16,10 @@ pub data Corner { point: Point, portals_passed: Size }
 pub table Side | sign: Int {
   left         | 1
   right        | -1
+}
+
+pub fn Side.other(self) -> Side {
+  if self == :left { :right } else { :left }
 }
 
 // The path is settled as far as the last corner of `taut`, which is the funnel's apex. `left` and

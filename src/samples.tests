@@ -60,18 +60,7 @@ pub fn World.new(seed: u32, terrain: Terrain, layout: Layout = Layout {}) -> Wor
   if layout.has_ramp { add_ramp(edit blueprint, rng.below(cells), upper, headroom) }
   move_to(edit blueprint.vertices, layout.site)
 
-  bare = Level.build(blueprint)
-  for triangle, exits in bare.exits {
-    for exit in exits {
-      if triangle < exit.to and rng.chance(0.06) {
-        blueprint.doors.push(Door {
-          name: "door {blueprint.doors.size}",
-          posts: [exit.left, exit.right],
-        })
-      }
-    }
-  }
-
+  add_doors(edit blueprint, edit rng, 0.06)
   for number in 0..rng.below(4) {
     bottom = clear_point_in(blueprint, edit rng, layout.hovers)
     top = clear_point_in(blueprint, edit rng, layout.hovers)
@@ -80,6 +69,16 @@ pub fn World.new(seed: u32, terrain: Terrain, layout: Layout = Layout {}) -> Wor
 
   trips = List.filled_by(6, _ => two_points_in(blueprint, edit rng, layout.hovers))
   World { level: Level.build(blueprint), trips }
+}
+
+// A wide floor with a few holes, thin walls and doors, so that a path has room to leave its
+// corridor.
+pub fn plaza(edit rng: random.Rng, terrain: Terrain) -> Level {
+  var blueprint = Blueprint { vertices: [], triangles: [] }
+  clutter = 0.02 * rng.float()
+  add_storey(edit blueprint, edit rng, 0, terrain, width: 9, clutter: clutter)
+  add_doors(edit blueprint, edit rng, clutter)
+  Level.build(blueprint)
 }
 
 // A layout for a test that counts its results, and so goes through a fixed run of seeds.
@@ -92,12 +91,19 @@ pub fn Layout.numbered(number: Size) -> Layout {
   }
 }
 
-fn add_storey(edit blueprint: Blueprint, edit rng: random.Rng, height: Int, terrain: Terrain) {
+fn add_storey(
+  edit blueprint: Blueprint,
+  edit rng: random.Rng,
+  height: Int,
+  terrain: Terrain,
+  width: Int = cells,
+  clutter: F64 = 0.05,
+) {
   first = blueprint.vertices.size
   skew = if terrain == :regular { 0 } else { 20 }
   rise = if terrain == :hilly { 50 } else { 0 }
-  for row in 0..=cells {
-    for column in 0..=cells {
+  for row in 0..=width {
+    for column in 0..=width {
       blueprint.vertices.push(Point {
         x: column * meter + 120 * rng.below(skew + 1),
         y: row * meter + 120 * rng.below(skew + 1),
@@ -106,9 +112,9 @@ fn add_storey(edit blueprint: Blueprint, edit rng: random.Rng, height: Int, terr
     }
   }
 
-  for cell in 0..cells * cells {
-    a = first + cell / cells * (cells + 1) + cell % cells
-    (b, c, d) = (a + 1, a + cells + 2, a + cells + 1)
+  for cell in 0..width * width {
+    a = first + cell / width * (width + 1) + cell % width
+    (b, c, d) = (a + 1, a + width + 2, a + width + 1)
     halves: [[Size; 3]; 2] = if rng.chance(0.5) {
       [[a, b, c], [a, d, c]]
     } else {
@@ -116,12 +122,26 @@ fn add_storey(edit blueprint: Blueprint, edit rng: random.Rng, height: Int, terr
     }
 
     for half in halves {
-      if rng.chance(0.05) {
+      if rng.chance(clutter) {
         // With its own copy of a vertex, a triangle has thin walls on two sides.
         blueprint.triangles.push([blueprint.vertices.size, half[1], half[2]])
         blueprint.vertices.push(blueprint.vertices[half[0]])
-      } else if rng.chance(0.9) {
+      } else if rng.chance(1 - 2 * clutter) {
         blueprint.triangles.push(half)
+      }
+    }
+  }
+}
+
+fn add_doors(edit blueprint: Blueprint, edit rng: random.Rng, chance: F64) {
+  bare = Level.build(blueprint)
+  for triangle, exits in bare.exits {
+    for exit in exits {
+      if triangle < exit.to and rng.chance(chance) {
+        blueprint.doors.push(Door {
+          name: "door {blueprint.doors.size}",
+          posts: [exit.left, exit.right],
+        })
       }
     }
   }
@@ -196,7 +216,11 @@ fn clear_point_in(blueprint: Blueprint, edit rng: random.Rng, hovers: Bool) -> P
 
 // The point is often on an edge or a vertex. If it hovers, it's often as far off as it can be.
 pub fn point_in(blueprint: Blueprint, edit rng: random.Rng, hovers: Bool) -> Point {
-  corners = blueprint.triangles[rng.below(blueprint.triangles.size)]
+  point_on(blueprint, rng.below(blueprint.triangles.size), edit rng, hovers)
+}
+
+pub fn point_on(blueprint: Blueprint, triangle: Size, edit rng: random.Rng, hovers: Bool) -> Point {
+  corners = blueprint.triangles[triangle]
   picked = List.filled_by(4, _ => blueprint.vertices[corners[rng.below(3)]])
   parts = picked[..1 << rng.below(3)]
   lifts = [-tolerance, tolerance, 10 * rng.between(-50, 50)]

@@ -60,6 +60,5 @@ fn bends(level: Level, from: Point, triangles: [Size], to: Point) -> List<Point>
 }
 
 fn portal_between(level: Level, before: Size, after: Size) -> Portal? {
-  exit = try (try level.exits.get(before)).first_where(exit => exit.to == after)
-  Portal { left: level.blueprint.vertices[exit.left], right: level.blueprint.vertices[exit.right] }
+  Portal.at(level, try (try level.exits.get(before)).first_where(exit => exit.to == after))
 }
