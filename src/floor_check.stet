@@ -34,6 +34,12 @@ pub fn passes(level: Level, route: Route) -> Bool {
   not standing.is_empty()
 }
 
+// Returns the triangles that a character can be on at the end of a line, if it starts on one of
+// these. The check above takes each line of a route just like this.
+pub fn follow_line(level: Level, starts: [Size], line: Line) -> List<Size> {
+  after_walk(level, starts.filter(triangle => level.triangles[triangle].holds(line.from)), line)
+}
+
 // Returns the triangles that the character is on after the leg, and none if it can't be done.
 fn after_leg(level: Level, standing: [Size], from: Point, leg: Leg) -> List<Size> {
   proved require all_stand(level, standing, from)
