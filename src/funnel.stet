@@ -10,6 +10,11 @@ pub fn Portal.at(level: Level, exit: Exit) -> Portal {
   Portal { left: level.blueprint.vertices[exit.left], right: level.blueprint.vertices[exit.right] }
 }
 
+// Returns none if two triangles in a row don't share an edge.
+pub fn portals_along(level: Level, triangles: [Size]) -> List<Portal>? {
+  (try level.exits_along(triangles)).map(exit => Portal.at(level, exit))
+}
+
 // A point where the path bends, and how many portals lie behind it.
 pub data Corner { point: Point, portals_passed: Size }
 

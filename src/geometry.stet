@@ -59,6 +59,11 @@ pub fn Triangle.shares_plane_with(self, other: Triangle) -> Bool {
   [other.a, other.b, other.c].all(corner => @scaled_height(corner) == 0)
 }
 
+// How far the triangle's plane rises between two points, as seen from above, in whole units.
+pub fn Triangle.rise(self, from: Point, to: Point) -> i128 {
+  (@scaled_height(from.flattened()) - @scaled_height(to.flattened())) / leftness(@a, @b, @c)
+}
+
 // The space where a character stands on a triangle has five faces: three sides, a top and a bottom.
 // This returns how far inside each face the point is, on a scale of that face's own.
 pub fn Triangle.margins(self, point: Point) -> [i128; 5] {

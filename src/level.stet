@@ -239,6 +239,17 @@ pub fn Level.triangles_under(self, point: Point) -> List<Size> {
   holders(@triangles, @index, point)
 }
 
+// Returns the exit from each of the triangles to the next, or none if two in a row share no edge.
+pub fn Level.exits_along(self, triangles: [Size]) -> List<Exit>? {
+  var exits = List<Exit>()
+  for i in 1..triangles.size {
+    own = try @exits.get(triangles[i - 1])
+    exits.push(try own.first_where(exit => exit.to == triangles[i]))
+  }
+
+  exits
+}
+
 fn holders(triangles: [Triangle], index: TriangleIndex, point: Point) -> List<Size> {
   proved require index.covers(triangles)
   claim are_holders(triangles, point, result)

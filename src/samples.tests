@@ -23,10 +23,7 @@ pub fn walk(points: [Point]) -> Route {
 
 // The exits that lead from each of the triangles to the next.
 pub fn exits_along(level: Level, triangles: [Size]) -> List<Exit> {
-  List.filled_by(triangles.size - 1, i => {
-    exits = level.exits[triangles[i]]
-    exits.first_where(exit => exit.to == triangles[i + 1]) else panic("they're neighbors")
-  })
+  level.exits_along(triangles) else panic("they're neighbors")
 }
 
 // A regular grid has many points in line with each other, which is where geometry tends to go

@@ -2,9 +2,18 @@
 // character through a hill, or through the air over a dip.
 import ./funnel { Corner, Portal }
 import ./geometry { Point, leftness }
+import ./level { Level }
+
+// Says for each portal between the triangles whether the floor's slope changes there.
+pub fn creases_along(level: Level, triangles: [Size]) -> List<Bool> {
+  List.filled_by(
+    triangles.size - 1,
+    i => not level.triangles[triangles[i]].shares_plane_with(level.triangles[triangles[i + 1]]),
+  )
+}
 
 // Returns the path's waypoints, without its two ends. They're its corners, and the points where it
-// crosses a crease. `creases` says for each portal whether the floor's slope changes there.
+// crosses a crease.
 pub fn drape(corners: [Corner], portals: [Portal], creases: [Bool]) -> List<Point> {
   var points: List<Point> = [corners[0].point]
   for i in 1..corners.size {
@@ -74,7 +83,7 @@ fn extend(edit points: List<Point>, point: Point) {
   points.push(point)
 }
 
-fn is_between(from: Point, middle: Point, to: Point) -> Bool {
+pub fn is_between(from: Point, middle: Point, to: Point) -> Bool {
   (x1, y1, z1) = (middle.x - from.x, middle.y - from.y, middle.z - from.z)
   (x2, y2, z2) = (to.x - middle.x, to.y - middle.y, to.z - middle.z)
   is_in_line = x1 * y2 == y1 * x2 and y1 * z2 == z1 * y2 and z1 * x2 == x1 * z2

@@ -1,14 +1,19 @@
-// Makes the new path from the old module's corridor. The string is pinned wherever the old path
-// uses a door or a ladder, and each stretch between them is pulled taut by itself.
-import ./funnel { Portal, pull_taut }
+// Makes the new path, or the direct one, from the old module's corridor. The string is pinned
+// wherever the old path uses a door or a ladder, and each stretch between them is pulled taut by
+// itself.
+import ./direct
+import ./funnel { portals_along, pull_taut }
 import ./geometry { Point }
 import ./level { Level }
-import ./old_module { Corridor }
+import ./old_module { Corridor, Spot, spot }
 import ./route { Leg, Route, pauses_in }
 import ./slopes
 
+// The new path stays in the old corridor, and the direct path may leave it.
+pub type Style = in_corridor | direct
+
 // Returns none if the corridor is broken, so that two triangles in a row don't share an edge.
-pub fn straighten(level: Level, corridor: Corridor) -> Route? {
+pub fn straighten(level: Level, corridor: Corridor, style: Style = :in_corridor) -> Route? {
   // Straightening moves neither end, and keeps every door and ladder in its order and its place.
   claim if result is some(route) {
     route.start == corridor.start
@@ -18,24 +23,25 @@ pub fn straighten(level: Level, corridor: Corridor) -> Route? {
 
   var route = Route { start: corridor.start, legs: [] }, position = corridor.start
 
-  // These have been walked since the last pin.
-  var triangles: List<Size> = [corridor.first_triangle]
+  // This has been walked since the last pin.
+  var stretch = Stretch { triangles: [corridor.first_triangle] }
   for i, step in corridor.steps {
     invariant route.start == corridor.start
     invariant position == if i == 0 { corridor.start } else { corridor.steps[i - 1].leg.to }
     invariant pauses_in(route.legs) == pauses_in(corridor.steps[..i].map(done => done.leg))
 
     if step.leg.move != :walk {
-      walk_on(edit route, try bends(level, route.end(), triangles, position), position)
+      stretch.ends_at_door = step.leg.move is :door(_)
+      walk_on(edit route, try bends(level, style, route.end(), stretch, position), position)
       route.legs.push(step.leg)
-      triangles.clear()
+      stretch = Stretch { triangles: [], starts_at_door: stretch.ends_at_door }
     }
 
-    if triangles.last() != step.triangle { triangles.push(step.triangle) }
+    if stretch.triangles.last() != step.triangle { stretch.triangles.push(step.triangle) }
     position = step.leg.to
   }
 
-  walk_on(edit route, try bends(level, route.end(), triangles, position), position)
+  walk_on(edit route, try bends(level, style, route.end(), stretch, position), position)
   route
 }
 
@@ -47,18 +53,32 @@ fn walk_on(edit route: Route, by_way_of: [Point], to: Point) {
   if route.end() != to { route.legs.push(Leg { to, move: :walk }) }
 }
 
-// Returns the waypoints of a taut path through the triangles, without its two ends.
-fn bends(level: Level, from: Point, triangles: [Size], to: Point) -> List<Point>? {
-  var portals = List<Portal>(), creases = List<Bool>()
-  for i in 1..triangles.size {
-    (before, after) = (triangles[i - 1], triangles[i])
-    portals.push(try portal_between(level, before, after))
-    creases.push(not level.triangles[before].shares_plane_with(level.triangles[after]))
+// The old path from the start or a pause to the next pause or the end.
+data Stretch { triangles: List<Size>, starts_at_door: Bool = false, ends_at_door: Bool = false }
+
+// Returns the waypoints of a taut path along the stretch, without its two ends.
+fn bends(level: Level, style: Style, from: Point, stretch: Stretch, to: Point) -> List<Point>? {
+  triangles = stretch.triangles[..]
+  match style {
+    :in_corridor => {
+      portals = try portals_along(level, triangles)
+      slopes.drape(pull_taut(from, portals, to), portals, slopes.creases_along(level, triangles))
+    }
+    :direct => {
+      // At a door, a character is on the old path's side. Elsewhere it's on whichever suits it.
+      start = if stretch.starts_at_door {
+        Spot { point: from, triangles: triangles.first_items(1) }
+      } else {
+        spot(level, from)
+      }
+
+      goal = if stretch.ends_at_door {
+        Spot { point: to, triangles: triangles.last_items(1) }
+      } else {
+        spot(level, to)
+      }
+
+      direct.bends(level, start, triangles, goal)
+    }
   }
-
-  slopes.drape(pull_taut(from, portals, to), portals, creases)
-}
-
-fn portal_between(level: Level, before: Size, after: Size) -> Portal? {
-  Portal.at(level, try (try level.exits.get(before)).first_where(exit => exit.to == after))
 }

@@ -2,7 +2,7 @@ import random
 import ./floor_check
 import ./geometry { Triangle, distance, leftness }
 import ./level { Blueprint, Door, Ladder }
-import ./old_module { Spot, finder_for, spot }
+import ./old_module { finder_for }
 import ./samples { Layout, Site, Terrain, World, at, grid, meter, ridge, walk }
 
 fn corridor_for(level: Level, from: Point, to: Point) -> Corridor? {

@@ -1,0 +1,190 @@
+import random
+import ./floor_model
+import ./geometry { leftness }
+import ./level { Blueprint, Door }
+import ./old_module { Corridor, finder_for, spot }
+import ./route { Leg, Route }
+import ./samples { Layout, Terrain, World, at, grid, meter, plaza, point_in, walk }
+import ./straighten { straighten }
+import ./string_model { StringModel }
+
+fn corridor_for(level: Level, from: Point, to: Point) -> Corridor? {
+  var finder = finder_for(level)
+  finder.find(spot(level, from), spot(level, to))
+}
+
+fn direct_route(blueprint: Blueprint, from: Point, to: Point) -> Route? {
+  level = Level.build(blueprint)
+  straighten(level, try corridor_for(level, from, to), :direct)
+}
+
+test "every trip in an empty room is one line, even with 2 mm of unevenness" (seed: u32) {
+  var rng = random.new(seed), room = grid(List.filled(20, "...................."))
+  for edit vertex in room.vertices { vertex.z = 10 * rng.below(3) }
+  (from, to) = (point_in(room, edit rng, false), point_in(room, edit rng, false))
+  expect direct_route(room, from, to) == walk(if from == to { [from] } else { [from, to] })
+}
+
+test "a corner that's touched is only a waypoint if rounding would cut it" {
+  // The line touches the corner at (1, 1), and meets the foot of the slope at y = 1.66666...
+  flat = grid(["...", "#.."])
+  vertices = flat.vertices.map(v => if v.x == 3 * meter { Point { ..v, z: meter } } else { v })
+  points = [at(0.7, 0.8), at(1, 1), at(2, 1.6667), at(2.2, 1.8, 0.2)]
+  expect direct_route(Blueprint { ..flat, vertices }, points[0], points[3]) == walk(points)
+
+  // Here it meets it at y = 1.33333...
+  others = [at(0.7, 0.9), at(2, 1.3333), at(2.2, 1.4, 0.2)]
+  expect direct_route(Blueprint { ..flat, vertices }, others[0], others[2]) == walk(others)
+}
+
+test "a door is used in the old path's direction, even if that's the long way" {
+  // The old path goes north of a gate that stands in open floor, and comes back west through it.
+  gate = Door { name: "gate", posts: [4, 7] }
+  level = Level.build(Blueprint { ..grid(["..", "..", ".."]), doors: [gate] })
+  steps = [(5, 1.5), (8, 2.0), (11, 2.5), (10, 2.5), (7, 1.5)].map(
+    ((triangle, y)) => old_module.Step { leg: Leg { to: at(1, y), move: :walk }, triangle }
+  )
+
+  (door, end) = (Leg { to: at(1, 1.5), move: :door(0) }, Leg { to: at(0.8, 1.2), move: :walk })
+  corridor = Corridor {
+    start: at(0.5, 1.2),
+    first_triangle: 4,
+    steps: steps + [door, end].map(leg => old_module.Step { leg, triangle: 4 }),
+  }
+
+  expect straighten(level, corridor, :direct)?.legs
+    == walk([corridor.start, at(1, 2), door.to]).legs + [door, end]
+}
+
+test "a broken corridor gives no direct path" {
+  level = Level.build(grid(["..."]))
+  corridor = corridor_for(level, at(0.1, 0.9), at(2.9, 0.1)) else panic("the hall is connected")
+  expect straighten(level, Corridor { ..corridor, first_triangle: each(4, 99) }, :direct) is none
+}
+
+// One stretch of an old path, with the triangles that a character may be on at its two ends.
+data OldStretch {
+  from: Point,
+  starts: List<Size>,
+  triangles: List<Size>,
+  to: Point,
+  goals: List<Size>,
+}
+
+fn old_stretches(blueprint: Blueprint, corridor: Corridor) -> List<OldStretch> {
+  var all = List<OldStretch>(), from = corridor.start, to = from
+  var starts = floor_model.triangles_at(blueprint, from)
+  var triangles: List<Size> = [corridor.first_triangle]
+  for step in corridor.steps {
+    if step.leg.move != :walk {
+      is_door = step.leg.move is :door(_)
+      goals = if is_door {
+        copy triangles.last_items(1)
+      } else {
+        floor_model.triangles_at(blueprint, to)
+      }
+
+      all.push(OldStretch { from, starts, triangles, to, goals })
+      from = step.leg.to
+      starts = if is_door { [step.triangle] } else { floor_model.triangles_at(blueprint, from) }
+      triangles = []
+    }
+
+    triangles.push(step.triangle)
+    triangles.dedup()
+    to = step.leg.to
+  }
+
+  all + [OldStretch { from, starts, triangles, to, goals: floor_model.triangles_at(blueprint, to) }]
+}
+
+// The ticket's shape: the straight line if it's open, and otherwise the old path pulled tight.
+fn OldStretch.shape(self, blueprint: Blueprint, model: StringModel) -> List<Point> {
+  if floor_model.is_line_open(blueprint, @starts, @from, @to, @goals) {
+    [@from, @to]
+  } else {
+    model.pull(@from, @triangles, @to)
+  }
+}
+
+fn OldStretch.allows(self, blueprint: Blueprint, points: [Point]) -> Bool {
+  var on = copy @starts
+  for i in 1..points.size {
+    on = floor_model.follow(blueprint, on, points[i - 1], Leg { to: points[i], move: :walk })
+  }
+
+  on.any(triangle => @goals.has(triangle))
+}
+
+// The waypoints of each of a route's stretches, with both of its ends.
+fn stretches_of(route: Route) -> List<List<Point>> {
+  var all: List<List<Point>> = [[route.start]]
+  for leg in route.legs {
+    if leg.move == :walk { all[all.size - 1].push(leg.to) } else { all.push([leg.to]) }
+  }
+
+  all.map(points => if points.size == 1 { points + points } else { copy points })
+}
+
+// Whether a wall or a door ends at the point.
+fn is_corner_or_post(blueprint: Blueprint, point: Point) -> Bool {
+  floor_model.triangles_at(blueprint, point).any(triangle => {
+    blueprint.triangles[triangle].any(vertex => {
+      open_sides = floor_model.neighbors(blueprint, triangle)
+        .count(((next, door)) => door is none and blueprint.triangles[next].has(vertex))
+
+      blueprint.vertices[vertex] == point and open_sides < 2
+    })
+  })
+}
+
+fn check_direct_path(level: Level, model: StringModel, from: Point, to: Point) {
+  blueprint = level.blueprint
+  corridor = corridor_for(level, from, to) else return
+  route = straighten(level, corridor, :direct) else panic("the corridor is whole")
+  expect floor_model.allows(blueprint, route)
+
+  stretches = stretches_of(route)
+  for number, old_stretch in old_stretches(blueprint, corridor) {
+    (points, shape) = (stretches[number], old_stretch.shape(blueprint, model))
+    expect old_stretch.allows(blueprint, points)
+    expect points[0] == shape[0] and points.last() == shape.last()
+
+    var next = 1
+    for i in 1..points.size - 1 {
+      if points[i] == shape[next] {
+        expect is_corner_or_post(blueprint, points[i])
+        next += 1
+        continue
+      }
+
+      // Any other waypoint is on the line from one bend to the next, but for rounding, and is
+      // needed.
+      (a, b) = (shape[next - 1], shape[next])
+      expect leftness(a, b, points[i]).abs() <= (b.x - a.x).abs() + (b.y - a.y).abs()
+      expect not old_stretch.allows(blueprint, points[..i] + points[i + 1..])
+    }
+
+    expect next == shape.size - 1
+  }
+}
+
+test "a direct path has the model's shape, and no waypoint that it could do without" (
+  seed: u32,
+  terrain: Terrain,
+  layout: Layout,
+) {
+  World { level, trips } = World(seed, terrain, layout)
+  model = StringModel(level)
+  for (from, to) in trips { check_direct_path(level, model, from, to) }
+}
+
+test "so it does on a wide floor" (seed: u32, terrain: Terrain, hovers: Bool) {
+  var rng = random.new(seed)
+  level = plaza(edit rng, terrain)
+  model = StringModel(level)
+  for _ in 0..4 {
+    from = point_in(level.blueprint, edit rng, hovers)
+    check_direct_path(level, model, from, point_in(level.blueprint, edit rng, hovers))
+  }
+}
