@@ -1,5 +1,5 @@
-// Chooses between a trip's new path and its old one. Nothing is taken on trust here, neither from
-// the C module nor from the funnel.
+// Chooses between a trip's new path and its old one, and between that and its direct one. Nothing
+// is taken on trust here, neither from the C module nor from the funnel.
 import ./floor_check
 import ./input { Trip }
 import ./level { Level }
@@ -17,6 +17,9 @@ pub data Choice {
   old_measures: Measures,
   new_measures: Measures?,
 }
+
+// A trip's direct path. If it isn't used, the trip keeps the path that was chosen without it.
+pub data Direct { route: Route, measures: Measures, is_used: Bool }
 
 // Rules 1 and 2: the route goes where it was asked to, and a character can follow it.
 pub spec fn is_safe(level: Level, trip: Trip, route: Route) -> Bool {
@@ -91,6 +94,22 @@ pub fn choose(level: Level, trip: Trip, old_route: Route, new_route: Route?) -> 
   is_old_safe = joins_ends(old_route, trip) and old_measures.is_on_floor
   route = if rejection is none { new_route } else if is_old_safe { old_route } else { none }
   Choice { route, rejection, old_measures, new_measures }
+}
+
+// `other` is the path that the trip gets without --direct.
+pub fn weigh_direct(level: Level, trip: Trip, other: Route, take route: Route) -> Direct {
+  claim result.route == old route and result.measures.are_of(level, result.route)
+
+  // It's used just when it's safe and no worse, so it wins a tie.
+  claim result.is_used == (is_safe(level, trip, result.route) and is_no_worse(result.route, other))
+  claim if result.is_used { never_leaves_floor(level, result.route) }
+
+  measures = measure(level, route)
+  is_used = joins_ends(route, trip)
+    and route.links() == other.links()
+    and measures.is_on_floor
+    and measures.length <= other.length()
+  Direct { route, measures, is_used }
 }
 
 fn measure(level: Level, route: Route) -> Measures {

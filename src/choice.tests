@@ -38,6 +38,19 @@ test "an old path that isn't safe is never used" {
   expect choose(pit(), trip, old_route, by_way_of(each(0.0, 1.5))).route is none
 }
 
+test "a direct path is used if it's shorter or as long, and safe, and uses the same links" {
+  (route, is_used) = each(
+    (by_way_of(1), true),
+    (by_way_of(0.5), true),
+    (by_way_of(0.499), false),
+    (by_way_of(1.001), false),
+    (walk([trip.from, at(1, 1)]), false),
+    (Route { start: trip.from, legs: [Leg { to: trip.to, move: :ladder(0) }] }, false),
+  )
+
+  expect weigh_direct(pit(), trip, by_way_of(0.5), route).is_used == is_used
+}
+
 test "each path has its own length and its own floor check" {
   choice = choose(pit(), trip, walk([trip.from, at(0, 0), at(3, 0), trip.to]), by_way_of(1.5))
   expect choice.old_measures == Measures { length: 6 * meter, is_on_floor: true }

@@ -1,4 +1,4 @@
-// straighten LEVEL TRIPS
+// straighten [--direct] LEVEL TRIPS
 //
 // Prints a line of JSON for each trip, with its path. README.md describes the formats.
 import cli
@@ -13,6 +13,7 @@ import ./report
 data Options {
   level: cli.File,        // a JSON file with the floor's triangles, doors and ladders
   trips: cli.FileOrDash,  // a JSON file with a list of trips, or - for standard input
+  direct: Bool,           // cross open floor in a straight line, even outside the old corridor
 }
 
 Options is cli.Cli { level as "LEVEL", trips as "TRIPS" }
@@ -22,16 +23,18 @@ const exit_bad_input = 2
 const exit_output_lost = 3
 
 // Returns whether every trip has a path.
-fn print_paths(level: Level, trips: [Trip]) -> Bool {
+fn print_paths(level: Level, trips: [Trip], wants_direct: Bool) -> Bool {
   claim if succeeds { planner.plan.calls.size == trips.size }
   claim if succeeds { io.write_stdout.calls.size == trips.size }
   claim if succeeds {
-    result == every planner.plan(_, _, _) returned outcome { outcome.route() is not none }
+    result == every planner.plan(_, _, _, _) returned outcome { outcome.route() is not none }
   }
+
+  claim before planner.plan(_, _, _, is_direct) { is_direct == wants_direct }
 
   var finder = old_module.finder_for(level), all_have_paths = true
   for trip in trips {
-    outcome = planner.plan(level, edit finder, trip)
+    outcome = planner.plan(level, edit finder, trip, wants_direct)
     if outcome.route() is none { all_have_paths = false }
     io.write_stdout(report.line(level.blueprint, trip.name, outcome) + "\n")
   }
@@ -49,7 +52,7 @@ fn main() -> u8 {
     return io.report(exit_bad_input, "straighten: can't use the trips: {e}")
   }
 
-  all_have_paths = print_paths(level, trips) catch e {
+  all_have_paths = print_paths(level, trips, options.direct) catch e {
     return io.report(exit_output_lost, "straighten: the output is incomplete: {e}")
   }
 

@@ -129,6 +129,7 @@ data Line is Json {
   reason: Text?,
   old_length: Meters?,
   new_length: Meters?,
+  direct_length: Meters?,
   floor_check: Map<Text, Text>?,
   waypoints: List<Waypoint>,
 }
@@ -221,7 +222,7 @@ test "from the files to the printed lines, every trip keeps rules 1 to 5" (
     var finder = old_module.finder_for(level)
     for i, (from, to) in trips {
       line = lines[i]
-      expect line.trip == "{i}"
+      expect line.trip == "{i}" and line.direct_length is none
       if not floor_model.has_a_way(blueprint, from, to) {
         expect line.path == "none" and line.reason == "unreachable" and line.waypoints.is_empty()
         continue
@@ -250,6 +251,59 @@ test "from the files to the printed lines, every trip keeps rules 1 to 5" (
       expect (line.path, route)
         == if reason is none { ("new", new_route) } else { ("old", old_route) }
     }
+  })
+}
+
+test "--direct keeps rule 9, and changes no more of a line than it has to" (
+  seed: u32,
+  terrain: Terrain,
+  layout: Layout,
+) with scenarios {
+  World { level, trips } = World(seed, terrain, layout)
+  blueprint = level.blueprint
+  with_tool(() => {
+    write_file("world", level_file(blueprint))
+    without = run_command("world -", input: trips_file(trips))
+    result = run_command("--direct world -", input: trips_file(trips))
+    expect result.exit_code == without.exit_code and result.stderr == ""
+    expect result.stdout.lines().size == trips.size
+
+    var finder = old_module.finder_for(level)
+    for i, (from, to) in trips {
+      line = json.decode_strict<Line>(result.stdout.lines()[i])
+      var expected = json.decode_strict<Line>(without.stdout.lines()[i])
+      if finder.find(old_module.spot(level, from), old_module.spot(level, to)) is some(corridor) {
+        route = straighten(level, corridor, :direct) else panic("the corridor is whole")
+        expect route.start == from and route.end() == to
+        expect pauses(route) == pauses(corridor.old_route())
+        expect is_length_of(line.direct_length, route)
+
+        is_allowed = floor_model.allows(blueprint, route)
+        edit verdicts = expected.floor_check else panic("it has a path")
+        verdicts["direct"] = if is_allowed { "passed" } else { "failed" }
+        expected.direct_length = line.direct_length
+
+        other = if expected.path == "new" { line.new_length } else { line.old_length }
+        is_longer = (line.direct_length else panic("it's there")) > (other else panic("it's there"))
+        if is_allowed and not is_longer {
+          expect route_in(blueprint, line.waypoints) == route
+          expected = Line { ..expected, path: "direct", reason: none, waypoints: line.waypoints }
+        }
+      }
+
+      expect line == expected
+    }
+  })
+}
+
+test "a direct path that rounding pushes off a sheer slope gives way too" with scenarios {
+  with_tool(() => {
+    without = run_trip("cliff", "1,1.345,0", "-1,1.345,5.895").stdout
+    line =
+      json.decode_strict<Line>(run_trip("--direct cliff", "1,1.345,0", "-1,1.345,5.895").stdout)
+    expect line.path == "old" and line.reason == "off_floor"
+    expect line.direct_length == line.new_length and line.floor_check?.get("direct") == "failed"
+    expect line.waypoints == json.decode_strict<Line>(without).waypoints
   })
 }
 

@@ -1,6 +1,5 @@
 // Takes one trip from its endpoints to a path.
-import ./choice { Choice, choose, is_safe }
-
+import ./choice { Choice, Direct, choose, is_safe, weigh_direct }
 import ./input { Trip }
 import ./level { Level }
 import ./old_module { Finder, spot }
@@ -10,15 +9,21 @@ import ./walkable { is_on_floor, is_walkable, never_leaves_floor }
 
 pub type Obstacle = start_off_floor | end_off_floor | unreachable
 
-pub type Outcome = compared(Choice) | impossible(Obstacle)
+// A trip only has a direct path if that was asked for, and it has a path without it.
+pub type Outcome = compared(Choice, Direct?) | impossible(Obstacle)
 
 // The path that the character is to take, if it has one.
 pub fn Outcome.route(self) -> Route? {
-  if self is :compared(choice) { choice.route } else { none }
+  if self is :compared(_, some(direct)) and direct.is_used { direct.route } else { @usual_route() }
+}
+
+// The path that it would take without --direct.
+fn Outcome.usual_route(self) -> Route? {
+  if self is :compared(choice, _) { choice.route } else { none }
 }
 
 // The finder has to be one that was made for this level.
-pub fn plan(level: Level, edit finder: Finder, trip: Trip) -> Outcome {
+pub fn plan(level: Level, edit finder: Finder, trip: Trip, wants_direct: Bool) -> Outcome {
   // Rules 1 and 2, whatever the C module answers.
   claim if result.route() is some(route) {
     is_safe(level, trip, route) and never_leaves_floor(level, route)
@@ -31,7 +36,7 @@ pub fn plan(level: Level, edit finder: Finder, trip: Trip) -> Outcome {
   } else if not is_on_floor(level, trip.to) {
     result is :impossible(:end_off_floor)
   } else {
-    Finder.find.calls.size == 1 and result is :compared(_) | :impossible(:unreachable)
+    Finder.find.calls.size == 1 and result is :compared(_, _) | :impossible(:unreachable)
   }
 
   claim before Finder.find(_, start, goal) {
@@ -48,11 +53,11 @@ pub fn plan(level: Level, edit finder: Finder, trip: Trip) -> Outcome {
     }
   }
 
-  // Rule 5. If the old path is safe, the trip gets a path. It's the new one, unless that's longer
-  // or can't be walked.
+  // Rule 5. If the old path is safe, the trip gets a path. Without --direct it's the new one,
+  // unless that's longer or can't be walked.
   claim every Finder.find(_, _, _) returned found {
     if found is some(corridor) and is_safe(level, trip, corridor.old_route()) {
-      result.route()
+      result.usual_route()
         == if straighten(level, corridor) is some(new_route)
             and is_walkable(level, new_route)
             and new_route.length() <= corridor.old_route().length() {
@@ -63,10 +68,39 @@ pub fn plan(level: Level, edit finder: Finder, trip: Trip) -> Outcome {
     }
   }
 
-  // All that's reported is about those two paths.
+  // Rule 9. No trip loses its path because of --direct, or gets a longer one.
+  claim match result.usual_route() {
+    some(usual) => result.route() is some(route) and route.length() <= usual.length()
+    none => result.route() is none
+  }
+
+  // The direct path is used unless it's longer or can't be walked. Else it changes nothing.
+  claim every Finder.find(_, _, _) returned found {
+    if found is some(corridor) and result.usual_route() is some(usual) {
+      result.route()
+        == if wants_direct
+            and straighten(level, corridor, :direct) is some(direct_route)
+            and is_walkable(level, direct_route)
+            and direct_route.length() <= usual.length() {
+              direct_route
+            } else {
+              usual
+            }
+    }
+  }
+
+  // All that's reported is about those paths, and the choice of old or new ignores --direct.
   claim every Finder.find(_, _, _) returned found {
     if found is some(corridor) {
-      result == :compared(choose(level, trip, corridor.old_route(), straighten(level, corridor)))
+      result is :compared(choice, direct)
+        and choice == choose(level, trip, corridor.old_route(), straighten(level, corridor))
+        and if wants_direct
+            and choice.route is some(usual)
+            and straighten(level, corridor, :direct) is some(direct_route) {
+              direct == weigh_direct(level, trip, usual, direct_route)
+            } else {
+              direct is none
+            }
     }
   }
 
@@ -76,5 +110,12 @@ pub fn plan(level: Level, edit finder: Finder, trip: Trip) -> Outcome {
   if goal.triangles.is_empty() { return :impossible(:end_off_floor) }
 
   corridor = finder.find(start, goal) else return :impossible(:unreachable)
-  :compared(choose(level, trip, corridor.old_route(), straighten(level, corridor)))
+  choice = choose(level, trip, corridor.old_route(), straighten(level, corridor))
+  direct = if wants_direct and choice.route is some(usual) {
+    straighten(level, corridor, :direct).map(route => weigh_direct(level, trip, usual, route))
+  } else {
+    none
+  }
+
+  :compared(choice, direct)
 }

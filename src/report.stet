@@ -1,6 +1,6 @@
 // Writes what happened to a trip as one line of JSON.
 import json { Json }
-import ./choice { Choice, Measures }
+import ./choice { Choice, Direct, Measures }
 import ./geometry { Point, units_per_millimeter }
 import ./level { Blueprint }
 import ./planner { Outcome }
@@ -9,11 +9,12 @@ import ./route { Leg, Route }
 // A waypoint that names a door or a ladder is reached by using it. Any other is reached by walking.
 data Waypoint is Json { at: [F64; 3], door: Text? = none, ladder: Text? = none }
 
-data FloorCheck { old_path: Text, new_path: Text? }
+data FloorCheck { old_path: Text, new_path: Text?, direct_path: Text? }
 
 FloorCheck is Json {
   old_path as "old"
   new_path as "new"
+  direct_path as "direct"
 }
 
 data Line is Json {
@@ -22,6 +23,7 @@ data Line is Json {
   reason: Text? = none,
   old_length: F64? = none,
   new_length: F64? = none,
+  direct_length: F64? = none,
   floor_check: FloorCheck? = none,
   waypoints: List<Waypoint> = [],
 }
@@ -60,17 +62,22 @@ spec fn show_measures(length: F64?, word: Text?, measures: Measures?) -> Bool {
   }
 }
 
-// Each path has its own length and verdict, and there's a reason unless the new path was chosen.
+// Each path has its own length and verdict, and there's a reason unless the new path or the direct
+// one was chosen.
 spec fn Line.explains(self, outcome: Outcome) -> Bool {
   match outcome {
     :impossible(obstacle) => @reason == obstacle.name
       and @old_length is none
       and @new_length is none
+      and @direct_length is none
       and @floor_check is none
-    :compared(choice) => @floor_check is some(check)
+    :compared(choice, direct) => @floor_check is some(check)
       and show_measures(@old_length, check.old_path, choice.old_measures)
       and show_measures(@new_length, check.new_path, choice.new_measures)
-      and if choice.route is none {
+      and show_measures(@direct_length, check.direct_path, direct?.measures)
+      and if direct is some(own) and own.is_used {
+        @reason is none
+      } else if choice.route is none {
         @reason == "no_safe_path"
       } else if choice.rejection is some(why) {
         @reason == why.name
@@ -83,7 +90,9 @@ spec fn Line.explains(self, outcome: Outcome) -> Bool {
 spec fn Line.shows(self, blueprint: Blueprint, trip: Str, outcome: Outcome) -> Bool {
   @trip == trip
     and @explains(outcome)
-    and if outcome is :compared(choice) and choice.route is some(route) {
+    and if outcome is :compared(_, some(direct)) and direct.is_used {
+      @path == "direct" and show_route(@waypoints, blueprint, direct.route)
+    } else if outcome is :compared(choice, _) and choice.route is some(route) {
       @path == (if choice.rejection is none { "new" } else { "old" })
         and show_route(@waypoints, blueprint, route)
     } else {
@@ -122,28 +131,36 @@ fn verdict(measures: Measures) -> Text {
   if measures.is_on_floor { "passed" } else { "failed" }
 }
 
-fn comparison(blueprint: Blueprint, trip: Str, choice: Choice) -> Line {
+fn comparison(blueprint: Blueprint, trip: Str, choice: Choice, direct: Direct?) -> Line {
+  is_direct = direct is some(own) and own.is_used
+  chosen = if is_direct { direct?.route } else { choice.route }
   Line {
     trip,
-    path: if choice.route is none {
+    path: if is_direct {
+      "direct"
+    } else if choice.route is none {
       "none"
     } else if choice.rejection is none {
       "new"
     } else {
       "old"
     },
-    reason: if choice.route is none {
+    reason: if is_direct {
+      none
+    } else if choice.route is none {
       "no_safe_path"
     } else {
       choice.rejection.map(why => Text(why.name))
     },
     old_length: meters(choice.old_measures.length),
     new_length: choice.new_measures.map(measures => meters(measures.length)),
+    direct_length: direct.map(own => meters(own.measures.length)),
     floor_check: FloorCheck {
       old_path: verdict(choice.old_measures),
       new_path: choice.new_measures.map(verdict),
+      direct_path: direct.map(own => verdict(own.measures)),
     },
-    waypoints: if choice.route is some(route) { waypoints(blueprint, route) } else { [] },
+    waypoints: if chosen is some(route) { waypoints(blueprint, route) } else { [] },
   }
 }
 
@@ -152,7 +169,7 @@ fn line_of(blueprint: Blueprint, trip: Str, outcome: Outcome) -> Line {
 
   match outcome {
     :impossible(obstacle) => Line { trip, path: "none", reason: obstacle.name }
-    :compared(choice) => comparison(blueprint, trip, choice)
+    :compared(choice, direct) => comparison(blueprint, trip, choice, direct)
   }
 }
 
