@@ -4,7 +4,9 @@ import ./geometry { leftness }
 import ./level { Blueprint, Door }
 import ./old_module { Corridor, finder_for, spot }
 import ./route { Leg, Route }
-import ./samples { Layout, Terrain, World, at, grid, meter, plaza, point_in, walk }
+import ./samples {
+  Layout, Terrain, World, at, bumpy_yard, grazing_trip, grid, meter, plaza, point_in, walk,
+}
 import ./straighten { straighten }
 import ./string_model { StringModel }
 
@@ -186,5 +188,15 @@ test "so it does on a wide floor" (seed: u32, terrain: Terrain, hovers: Bool) {
   for _ in 0..4 {
     from = point_in(level.blueprint, edit rng, hovers)
     check_direct_path(level, model, from, point_in(level.blueprint, edit rng, hovers))
+  }
+}
+
+test "so it does however closely it passes a corner" (seed: u32) {
+  var rng = random.new(seed)
+  level = bumpy_yard(edit rng)
+  model = StringModel(level)
+  for _ in 0..10 {
+    (from, to) = grazing_trip(level, edit rng)
+    check_direct_path(level, model, from, to)
   }
 }

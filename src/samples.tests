@@ -1,7 +1,7 @@
 // Levels for the other tests to use.
 import random
 import ./floor_model
-import ./geometry { Coordinate, Point, max_coordinate }
+import ./geometry { Coordinate, Point, Triangle, distance, leftness, max_coordinate }
 import ./level { Blueprint, Door, Exit, Ladder, Level }
 import ./route { Leg, Route }
 
@@ -252,5 +252,52 @@ pub fn ridge() -> Blueprint {
   Blueprint {
     ..flat,
     vertices: flat.vertices.map(v => if v.x == meter { Point { ..v, z: meter } } else { v }),
+  }
+}
+
+// A yard with four pillars, turned to any angle. A few of its vertices are raised, or most of them.
+pub fn bumpy_yard(edit rng: random.Rng) -> Level {
+  var blueprint = grid([".....", ".#.#.", ".....", ".#.#.", "....."])
+  (east, north, bumpiness) = (10 * rng.between(700, 1000), 10 * rng.between(-700, 700), rng.float())
+  for edit vertex in blueprint.vertices {
+    (column, row) = (vertex.x / meter, vertex.y / meter)
+    vertex.x = column * east - row * north + 10 * rng.below(2)
+    vertex.y = column * north + row * east + 10 * rng.below(2)
+    if rng.chance(bumpiness * bumpiness) { vertex.z = 10 * rng.below(500) }
+  }
+
+  Level.build(blueprint)
+}
+
+// The point of the floor that's over or under this one, to the millimeter.
+fn onto_floor(level: Level, point: Point) -> Point? {
+  for Triangle { a, b, c } in level.triangles {
+    weights = [leftness(b, c, point), leftness(c, a, point), leftness(a, b, point)]
+    if weights.any(weight => weight < 0) { continue }
+    z = (weights[0] * a.z + weights[1] * b.z + weights[2] * c.z) / leftness(a, b, c)
+    return Point { ..point, z: z / 10 * 10 }
+  }
+
+  none
+}
+
+// A trip whose beeline passes within 0.2 mm of a vertex, and often far closer.
+pub fn grazing_trip(level: Level, edit rng: random.Rng) -> (Point, Point) {
+  widest_miss = 2 / F64(1 << rng.below(5))
+  loop {
+    vertex = rng.choice(level.blueprint.vertices) else panic("the yard has vertices")
+    (x, y, thousandths) = (rng.between(1, 1500), rng.between(-1500, 1500), rng.between(10, 2000))
+    from = Point { ..vertex, x: vertex.x - 10 * x, y: vertex.y - 10 * y }
+    to = Point {
+      ..vertex,
+      x: vertex.x + x * thousandths / 1000 * 10,
+      y: vertex.y + y * thousandths / 1000 * 10,
+    }
+
+    if F64(leftness(from, to, vertex).abs()) < widest_miss * distance(from, to)
+        and onto_floor(level, from) is some(start)
+        and onto_floor(level, to) is some(end) {
+      return if rng.chance(0.5) { (start, end) } else { (end, start) }
+    }
   }
 }

@@ -1,9 +1,11 @@
 import random
 import ./floor_check
-import ./geometry { Triangle, distance, leftness }
+import ./geometry { distance, leftness }
 import ./level { Blueprint, Door, Ladder }
 import ./old_module { finder_for }
-import ./samples { Layout, Site, Terrain, World, at, grid, meter, ridge, walk }
+import ./samples {
+  Layout, Site, Terrain, World, at, bumpy_yard, grazing_trip, grid, meter, ridge, walk,
+}
 
 fn corridor_for(level: Level, from: Point, to: Point) -> Corridor? {
   var finder = finder_for(level)
@@ -227,53 +229,6 @@ test "in every layout, the new path follows the ground" {
   }
 
   expect straightened_count > 1000 and climb_count > 20
-}
-
-// A yard with four pillars, turned to any angle. A few of its vertices are raised, or most of them.
-fn bumpy_yard(edit rng: random.Rng) -> Level {
-  var blueprint = grid([".....", ".#.#.", ".....", ".#.#.", "....."])
-  (east, north, bumpiness) = (10 * rng.between(700, 1000), 10 * rng.between(-700, 700), rng.float())
-  for edit vertex in blueprint.vertices {
-    (column, row) = (vertex.x / meter, vertex.y / meter)
-    vertex.x = column * east - row * north + 10 * rng.below(2)
-    vertex.y = column * north + row * east + 10 * rng.below(2)
-    if rng.chance(bumpiness * bumpiness) { vertex.z = 10 * rng.below(500) }
-  }
-
-  Level.build(blueprint)
-}
-
-// The point of the floor that's over or under this one, to the millimeter.
-fn onto_floor(level: Level, point: Point) -> Point? {
-  for Triangle { a, b, c } in level.triangles {
-    weights = [leftness(b, c, point), leftness(c, a, point), leftness(a, b, point)]
-    if weights.any(weight => weight < 0) { continue }
-    z = (weights[0] * a.z + weights[1] * b.z + weights[2] * c.z) / leftness(a, b, c)
-    return Point { ..point, z: z / 10 * 10 }
-  }
-
-  none
-}
-
-// A trip whose beeline passes within 0.2 mm of a vertex, and often far closer.
-fn grazing_trip(level: Level, edit rng: random.Rng) -> (Point, Point) {
-  widest_miss = 2 / F64(1 << rng.below(5))
-  loop {
-    vertex = rng.choice(level.blueprint.vertices) else panic("the yard has vertices")
-    (x, y, thousandths) = (rng.between(1, 1500), rng.between(-1500, 1500), rng.between(10, 2000))
-    from = Point { ..vertex, x: vertex.x - 10 * x, y: vertex.y - 10 * y }
-    to = Point {
-      ..vertex,
-      x: vertex.x + x * thousandths / 1000 * 10,
-      y: vertex.y + y * thousandths / 1000 * 10,
-    }
-
-    if F64(leftness(from, to, vertex).abs()) < widest_miss * distance(from, to)
-        and onto_floor(level, from) is some(start)
-        and onto_floor(level, to) is some(end) {
-      return if rng.chance(0.5) { (start, end) } else { (end, start) }
-    }
-  }
 }
 
 test "a new path stays on the floor and taut, however closely it passes a corner" (seed: u32) {
