@@ -39,6 +39,14 @@ test "a corner that's touched is only a waypoint if rounding would cut it" {
   expect direct_route(Blueprint { ..flat, vertices }, others[0], others[2]) == walk(others)
 }
 
+test "the foot of a ramp is kept, and not a vertex beyond it that would do as well" {
+  flat = grid(List.filled(5, "....."))
+  vertices = flat.vertices.map(v => Point { ..v, z: max(3 * meter - v.x, 0) / 25 })
+  points = [at(0, 0, 0.12), at(3, 3), at(5, 5, 0.04)]
+  expect floor_model.allows(Blueprint { ..flat, vertices }, walk([points[0], at(4, 4), points[2]]))
+  expect direct_route(Blueprint { ..flat, vertices }, points[0], points[2]) == walk(points)
+}
+
 test "a door is used in the old path's direction, even if that's the long way" {
   // The old path goes north of a gate that stands in open floor, and comes back west through it.
   gate = Door { name: "gate", posts: [4, 7] }
