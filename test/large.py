@@ -5,15 +5,16 @@ import math
 import os
 import random
 import subprocess
+import time
 
 random.seed(1)
 
 
-def run(level, trips):
+def run(level, trips, *options):
     for name, value in [("level.json", level), ("trips.json", trips)]:
         with open(name, "w") as file:
-            json.dump(value, file)
-    command = [os.environ["PROGRAM"], "level.json", "trips.json"]
+            file.write(json.dumps(value))
+    command = [os.environ["PROGRAM"], *options, "level.json", "trips.json"]
     output = subprocess.run(command, check=True, stdout=subprocess.PIPE, timeout=300).stdout
     lines = [json.loads(line) for line in output.splitlines()]
     assert len(lines) == len(trips)
@@ -37,10 +38,8 @@ def grid(width, depth, is_floor, height):
     return {"vertices": vertices, "triangles": triangles}
 
 
-def hills_with_pillars(size, trip_count):
-    def is_floor(x, y):
-        return x % 7 > 1 or y % 5 > 1
-
+def hills(size, trip_count, is_floor):
+    """Returns a level, some trips, and a function that checks a line against the height map."""
     def height(x, y):
         return round(2 * math.sin(x / 5) * math.cos(y / 7), 3)
 
@@ -58,17 +57,45 @@ def hills_with_pillars(size, trip_count):
             if is_floor(int(x), int(y)):
                 return [x, y, round(ground(x, y), 3)]
 
-    trips = [{"name": str(i), "from": somewhere(), "to": somewhere()} for i in range(trip_count)]
-    lines = run(grid(size, size, is_floor, height), trips)
-    hair = [-1e-9, 1e-9]
-    for line in lines:
+    def follow(line, tolerance):
+        hair = [-1e-9, 1e-9]
         points = [waypoint["at"] for waypoint in line["waypoints"]]
         for start, end in zip(points, points[1:]):
             for share in [0.1, 0.5, 0.9]:
                 x, y, z = (a + (b - a) * share for a, b in zip(start, end))
                 assert any(is_floor(int(x + dx), int(y + dy)) for dx in hair for dy in hair)
-                assert abs(z - ground(x, y)) < 0.002, line["trip"]
+                assert abs(z - ground(x, y)) < tolerance, line["trip"]
+
+    trips = [{"name": str(i), "from": somewhere(), "to": somewhere()} for i in range(trip_count)]
+    return grid(size, size, is_floor, height), trips, follow
+
+
+def hills_with_pillars(size, trip_count):
+    level, trips, follow = hills(size, trip_count, lambda x, y: x % 7 > 1 or y % 5 > 1)
+    lines = run(level, trips)
+    for line in lines:
+        follow(line, 0.002)
     assert all(line["path"] == "new" for line in lines)
+
+    for usual, line in zip(lines, run(level, trips, "--direct")):
+        assert line["floor_check"]["direct"] == "passed"
+        if line["direct_length"] <= usual["new_length"]:
+            assert line["path"] == "direct"
+            follow(line, 0.05 + 1e-9)
+        else:
+            assert line["path"] == "new" and line["waypoints"] == usual["waypoints"]
+
+
+def a_million_triangles(trip_count):
+    """A pit blocks many of the lines, so their corridors are moved a long way over open floor."""
+    level, trips, follow = hills(750, trip_count, lambda x, y: math.hypot(x - 375, y - 375) > 140)
+    assert len(level["triangles"]) > 1_000_000
+    started = time.monotonic()
+    lines = run(level, trips, "--direct")
+    assert time.monotonic() - started < trip_count  # A second a trip, even counting the loading.
+    for line in lines:
+        assert line["floor_check"]["direct"] == "passed"
+        follow(line, 0.05 + 1e-9)
 
 
 def one_long_hall():
@@ -76,6 +103,15 @@ def one_long_hall():
     trip = {"name": "hall", "from": [0, 0.9, 0], "to": [100_000, 0.2, 0]}
     [line] = run(grid(100_000, 1, lambda x, y: True, lambda x, y: 0), [trip])
     assert line["path"] == "new" and len(line["waypoints"]) == 2
+
+
+def one_long_bumpy_hall():
+    """Of 100,000 changes of slope, the path needs two at a step. It bends twice at a pillar."""
+    trip = {"name": "hall", "from": [0, 1.2, 0], "to": [100_000, 1.2, 1]}
+    level = grid(100_000, 3, lambda x, y: (x, y) != (50_000, 1),
+                 lambda x, y: 1 if x > 99_990 else x % 2 * 0.04)
+    [line] = run(level, [trip], "--direct")
+    assert line["path"] == "direct" and len(line["waypoints"]) == 6
 
 
 def ladder_at_a_hub(spokes):
@@ -90,8 +126,11 @@ def ladder_at_a_hub(spokes):
         "doors": [{"name": "first", "edge": [spokes, 0]}],
         "ladders": [{"name": "up", "bottom": hub, "top": [1, 0, 3]}],
     }
-    [line] = run(level, [{"name": "down", "from": [0, 0, 3], "to": [1, 0.5, 0]}])
+    trips = [{"name": "down", "from": [0, 0, 3], "to": [1, 0.5, 0]}]
+    [line] = run(level, trips)
     assert line["new_length"] == 4.5
+    [line] = run(level, trips, "--direct")
+    assert line["direct_length"] == 4.5
 
     level["doors"].append({"name": "second", "edge": [spokes, half]})
     try:
@@ -102,5 +141,7 @@ def ladder_at_a_hub(spokes):
 
 
 hills_with_pillars(size=300, trip_count=200)
+a_million_triangles(trip_count=60)
 one_long_hall()
+one_long_bumpy_hall()
 ladder_at_a_hub(spokes=200_000)
