@@ -1,7 +1,12 @@
 # Notes
 
 ## Open questions
-None.
+- If a trip starts or ends exactly in a doorway, on a thin wall or on two floors, and the straight
+  line is blocked from every side, may its direct path still change sides there? For now it keeps
+  the old path's side, as it does at every other wall, so it can bend around that door's own post.
+- Should a level be refused if its floor goes twice around a vertex and then joins up, passing
+  through itself? For now it's accepted. A direct path may have to bend at such a vertex, though no
+  wall is there, which is the one exception to rule 10.
 
 ## Rules that must always hold
 1. A character never leaves the walkable floor. It doesn't cross a gap, a wall or a closed door, and
@@ -46,6 +51,12 @@ None.
 - A stretch of a direct path is the straight line whenever the floor leads along it. Otherwise it's
   the old path pulled tight, with only walls, holes and doors to catch it.
 - A direct path goes through each door in the old path's direction. Any other door is a wall to it.
+- A straight line can be open in two ways, as on both sides of a thin wall that it runs along. A
+  direct path takes the new path's way if that's straight, and otherwise either one.
+- A direct path's bends are always waypoints. A vertex that it only passes, or misses by 0.1 mm, is
+  one only if the floor check needs it.
+- Where a stretch of a direct path fails the floor check, `direct_length` counts all of that
+  stretch's changes of slope.
 - A direct path that's exactly as long as the trip's other path is used.
 - A trip's own ends are never moved, even if they're a little above or below the floor.
 - The whole run is refused, with nothing printed, for an unknown field, a triangle with no area from

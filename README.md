@@ -4,6 +4,7 @@ Finds straight paths for game characters. The old C module, in oldnav/, finds a 
 triangles for each trip and joins the midpoints of their shared edges, which zigzags. This command
 keeps that corridor, and pulls the path taut through it with the funnel algorithm, pausing at
 ladders and doors. A new path that's longer, or fails the floor check, gives way to the old one.
+With `--direct`, characters also cross open floor in a straight line.
 
 ## Running it
 Building needs a C compiler. Keep the folder tmp/main.foreign, which has the C module, beside the
@@ -25,12 +26,41 @@ ladders.
 
 | `path` | `reason` |
 |-|-|
+| `direct` | None. This takes `--direct`. |
 | `new` | |
 | `old` | The new path was `longer` or `off_floor`. Only a bug gives `wrong_endpoints`, `wrong_links` or `broken_corridor`. |
 | `none` | `start_off_floor`, `end_off_floor` or `unreachable`. Only a bug gives `no_safe_path`. |
 
 It exits with 0 if every trip has a path, 1 if some trip has none, 2 for bad input and 3 if output
 was lost.
+
+## Direct paths
+    tmp/main --direct demo/house.json demo/trips.json
+
+Each trip that has a path then gets a third one, which may leave the old corridor. It uses the same
+doors and ladders, in the same order and direction, and pauses at the same points.
+
+- From one pause to the next it's a straight line, seen from above, if the floor leads along that
+  line. Otherwise it's the old path pulled tight, with only walls, holes and doors to catch it. A
+  door that it doesn't use is a wall to it, even in open floor.
+- It has a waypoint on a change of slope only where the floor check needs one. So a 5 cm bump in a
+  flat floor gets none, and a character can be up to 5 cm above or below the floor.
+- It's used if it passes the floor check, and is no longer than the path that the trip gets without
+  the option. Otherwise, as when the line climbs a rock, `path`, `reason` and `waypoints` are just
+  as without the option.
+
+Either way, the line has its length and its verdict:
+
+    {"trip":"across the hall","path":"direct","old_length":11.434,"new_length":10,
+     "direct_length":10,"floor_check":{"old":"passed","new":"passed","direct":"passed"},
+     "waypoints":[{"at":[1,1,0]},{"at":[11,1,0]}]}
+
+**It isn't always the shortest way.** When the straight line is blocked, the old module still picks
+the side of each pillar, and it may pick the longer one. It still picks the doors and ladders too.
+A floor that goes twice around a vertex, passing through itself, can catch a path at that vertex.
+
+On a grid of a million triangles, flat or hilly, the option adds about 0.02 seconds to a random
+trip.
 
 ## Input
 [demo/house.json](demo/house.json) is a level, and [demo/trips.json](demo/trips.json) a list of
@@ -57,9 +87,9 @@ those triangles, over shared edges that have no door.
 Moving the ladder's end onto one side cures it. Beside a wall or a door, a millimeter is enough.
 Between two floors, put it more than 5 cm from the other one.
 
-A path is taut within its corridor, which the old module chooses by midpoints. So in an empty room
-of small triangles most paths keep a bend, and a few are over 10% longer than a beeline. On a flat
-grid, the old paths were 19% longer than a beeline, and the new ones 2%. A level of a million
+A new path is taut within its corridor, which the old module chooses by midpoints. So in an empty
+room of small triangles most paths keep a bend, and a few are over 10% longer than a beeline. On a
+flat grid, the old paths were 19% longer than a beeline, and the new ones 2%. A level of a million
 triangles loads in 3 seconds and takes 550 MB, and a random trip in it takes about a tenth of a
 second, nearly all of it in the old search.
 
@@ -79,13 +109,14 @@ ladder from one end to the other, and may step off onto any triangle that's ther
   across to any triangle that's there, without moving or using a door. So climbing it and coming
   straight back gets a character nowhere that it couldn't step to on the spot.
 - The floor check passes every walkable path, and no other.
-- Straightening keeps the old path's two ends, and each door and ladder in its order and its place.
+- The new path and the direct one keep the old path's two ends, and each door and ladder in its
+  order and its place.
 - A trip is refused as off the floor exactly when an end is. Otherwise the C module is asked once,
   about those two ends, and the trip is `unreachable` only if it finds no way.
-- A trip's line has its name, says whether the new path, the old one or none was chosen, and has
-  that path's waypoints in order, with the names of their doors and ladders. Each coordinate is a
-  float within a thousandth of a millimeter of the true one. It has each path's own measure and
-  verdict, and the reason that was chosen.
+- A trip's line has its name, says whether the direct path, the new one, the old one or none was
+  chosen, and has that path's waypoints in order, with the names of their doors and ladders. Each
+  coordinate is a float within a thousandth of a millimeter of the true one. It has each path's own
+  measure and verdict, and the reason that was chosen.
 - Unless output is lost, there are as many plans and lines as trips, and the run counts as having
   every path exactly when each plan has one.
 
@@ -94,9 +125,12 @@ C module answers:
 - The path is walkable, and starts and ends exactly where the trip does.
 - It pauses at the same doors and ladders as the old path, in order, and measures no longer, to
   0.1 mm.
-- If the old path is walkable and has the right ends, the trip gets a path. That's the new one
-  whenever straightening gives one that's walkable and no longer, and otherwise the old one. The
-  reason that's chosen for giving way is a true one.
+- If the old path is walkable and has the right ends, the trip gets a path. Without `--direct`,
+  that's the new one whenever straightening gives one that's walkable and no longer, and otherwise
+  the old one. The reason that's chosen for giving way is a true one.
+- No trip gains or loses a path because of `--direct`, or gets one that measures longer. The direct
+  path is used whenever one is made that's walkable and no longer, and otherwise the trip keeps the
+  path that it gets without the option.
 
 The proofs are about runs that finish, and don't rule out a panic.
 
@@ -108,13 +142,18 @@ The proofs are about runs that finish, and don't rule out a panic.
 - Straightening gives a path, which is the shortest through its corridor, seen from above, and
   follows the slopes. On a sheer slope or a sliver of a triangle, rounding a waypoint to 0.1 mm can
   put it off the floor, and the old path is then used.
+- A direct path is made, has the shape that's described above, goes through each door in the old
+  path's direction, and keeps no change of slope that it could do without. Rounding can put it off a
+  sheer slope too, and it then gives way.
 - Measuring a path's length. The proofs about "longer" take that measure as it is.
 - Which files are refused for anything but their ladders, that a good level is accepted, and the
   wording of each refusal.
 - Turning a length into meters, and that each number has exactly the right digits.
-- Each printed line is that of its own trip, in order, and the command exits with the right code.
+- The command reads `--direct`, prints each trip's own line in order, and exits with the right code.
 
 The random levels have holes, thin walls, doors, ladders, hills, a ramp that passes over the floor,
 storeys 7 cm apart, ends up to 5 cm off the floor, and coordinates out to both limits. They're run
 from their files to the printed lines, and judged by a slow model that shares none of the program's
-geometry. Other random trips pass within 0.2 mm of a corner, on bumpy floors at any angle.
+geometry. Other random trips pass within 0.2 mm of a corner, on bumpy floors at any angle. Direct
+paths are tried on all of these, and on wide floors with few walls. Their shape is compared with a
+slow model of a string, which shares the funnel with the program.
