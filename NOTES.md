@@ -1,12 +1,13 @@
 # Notes
 
 ## Open questions
-- If a trip starts or ends exactly in a doorway, on a thin wall or on two floors, and the straight
-  line is blocked from every side, may its direct path still change sides there? For now it keeps
-  the old path's side, as it does at every other wall, so it can bend around that door's own post.
-- Should a level be refused if its floor goes twice around a vertex and then joins up, passing
-  through itself? For now it's accepted. A direct path may have to bend at such a vertex, though no
-  wall is there, which is the one exception to rule 10.
+- The ticket for `--places` rounds every waypoint, but that can move a trip's end or a ladder's, cut
+  a wall's corner, miss a doorway, or make a path longer than the old one. Rules 1 to 4, 7 and 9
+  forbid those, so for now such a waypoint keeps its digits (rule 12). Should any of them bend
+  instead, to save more space?
+- Paths are chosen before rounding. So if rounding happens to shorten a trip's other path, a direct
+  path that had just beaten it can end up a little the longer of the two. For now it's still used,
+  since `--places` mustn't change `path`. Should it give way then?
 
 ## Rules that must always hold
 1. A character never leaves the walkable floor. It doesn't cross a gap, a wall or a closed door, and
@@ -17,7 +18,7 @@
 5. A new path that is longer, or fails the floor check, gives way to the old one. No other does.
    That settles the path that a trip gets without `--direct`.
 6. A new path is taut: seen from above, it's the shortest way through its corridor from pause to
-   pause.
+   pause. `--places` may then leave it slightly less taut.
 7. A ladder never takes a character past a wall or a door, or onto another floor, except by going
    from its one end to its other. Climbing it and coming straight back gets a character nowhere that
    it couldn't step to on the spot.
@@ -25,16 +26,23 @@
    README.md says what's clear.
 9. Rules 1 to 4 hold with `--direct` too, and no trip loses its path, or gets a longer one, because
    of it. A direct path gives way only if it's longer than the path that the trip gets without the
-   option, or fails the floor check.
+   option, or fails the floor check. That's settled before `--places` rounds either one, and
+   rounding never lengthens a direct path beyond the other one, as that would be printed.
 10. Seen from above, and rounding aside, a direct path bends only at a pause, or around a wall's
-    corner or a door's post. It keeps no change of slope that it could do without.
+    corner or a door's post, or at a vertex that the floor goes twice around. Until `--places`
+    rounds it, it keeps no change of slope that it could do without.
+11. Without `--places`, or with `--places 4`, no waypoint is moved. The option changes nothing in a
+    line but the coordinates of its waypoints, and moves none by more than half of the Nth place.
+12. Rules 1 to 4 and 7 hold for the waypoints as they're printed, with `--places` too. A waypoint is
+    rounded unless that would break one of them, or rule 9.
 
 ## Other rules
 - The module in oldnav/ stands as the old module.
 - Doors are free in its search. So now and then a character goes out by one edge of a wide door and
   back in by another, or uses one edge while it walks along the doorway from another.
 - If the old path fails the floor check too, the trip gets no path.
-- A character is a point, so a taut path touches corners. It pauses in the middle of a door's edge.
+- A character is a point, so a taut path touches corners. It pauses in the middle of a door's edge,
+  though `--places` may move that point within the doorway.
 - A path that's longer gives way as a whole. A path is taut from above, so on stairs it can be
   longer than the old one, and the whole trip then keeps its zigzag.
 - A new path stays in the old corridor, even where a straight line is open.
@@ -50,6 +58,11 @@
   vertex that it would pass within 0.1 mm in x and y, so that the rounding can't cut that corner.
 - A stretch of a direct path is the straight line whenever the floor leads along it. Otherwise it's
   the old path pulled tight, with only walls, holes and doors to catch it.
+- When the straight line is blocked, a direct path keeps the old path's side, even where the trip
+  starts or ends in a doorway, on a thin wall or on two floors. So it can bend around that door's
+  own post.
+- A level is accepted if its floor goes twice around a vertex and then joins up, passing through
+  itself. A direct path may bend at that vertex, though no wall is there.
 - A direct path goes through each door in the old path's direction. Any other door is a wall to it.
 - A straight line can be open in two ways, as on both sides of a thin wall that it runs along. A
   direct path takes the new path's way if that's straight, and otherwise either one.
@@ -59,6 +72,8 @@
   stretch's changes of slope.
 - A direct path that's exactly as long as the trip's other path is used.
 - A trip's own ends are never moved, even if they're a little above or below the floor.
+- With `--places`, a waypoint has all three coordinates rounded, or none. Where either of two
+  waypoints could be rounded, but not both, it's the earlier one.
 - The whole run is refused, with nothing printed, for an unknown field, a triangle with no area from
   above, two triangles on the same side of a shared edge, a door that isn't on a shared edge, two
   doors on one edge, or a ladder with an end that's off the floor or not clear.
