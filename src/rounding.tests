@@ -1,0 +1,79 @@
+import arrays
+import ./level { Blueprint, Door, Ladder }
+import ./samples { at, grid, meter, walk }
+
+const no_limit = 1000 * meter
+
+test "a coordinate goes to the nearest, and a tie goes away from zero" {
+  sign = each(1, -1)
+  expect round_coordinate(sign * 11_250, 2) == sign * 11_300
+  expect round_coordinate(sign * 11_249, 2) == sign * 11_200
+  expect round_coordinate(sign * 11_449, 1) == sign * 11_000
+  expect round_coordinate(sign * 5, 3) == sign * 10
+  expect round_coordinate(sign * 4, 3) == 0
+  expect round_coordinate(sign * 11_251, 4) == sign * 11_251
+  expect round_coordinate(sign * 999_999_500, 1) == sign * 1_000_000_000
+}
+
+test "a trip's ends keep their digits, and the waypoints between are rounded" {
+  (from, to) = (at(0.123, 0.456, 0.001), at(1.876, 0.543))
+  expect round_route(Level.build(grid([".."])), walk([from, at(1.0049, 0.125), to]), 2, no_limit)
+    == walk([from, at(1, 0.13), to])
+}
+
+test "a ladder's ends keep their digits" {
+  (bottom, top) = (at(0.876, 0.5), at(2.123, 0.5))
+  level = Level.build(Blueprint { ..grid([".#."]), ladders: [Ladder { name: "l", bottom, top }] })
+  [exact, rounded] = arrays.map([at(2.5, 0.456), at(2.5, 0.5)], bend => {
+    var route = walk([at(0, 0), bottom, top, bend, at(3, 1)])
+    route.legs[1].move = :ladder(0)
+    route
+  })
+
+  expect round_route(level, exact, 1, no_limit) == rounded
+}
+
+// Two squares with a door between them, whose posts are at (1, 0) and here.
+fn two_rooms(post: Point) -> Level {
+  var blueprint = Blueprint { ..grid([".."]), doors: [Door { name: "d", posts: [1, 4] }] }
+  blueprint.vertices[4] = post
+  Level.build(blueprint)
+}
+
+fn through_door(points: [Point]) -> Route {
+  var route = walk([points[0], points[1]] + points[1..])
+  route.legs[1].move = :door(0)
+  route
+}
+
+test "a pause is rounded if it stays in the doorway" {
+  (from, to) = (at(0, 0), at(2, 0))
+  expect round_route(two_rooms(at(1, 1.25)), through_door([from, at(1, 0.625), to]), 2, no_limit)
+    == through_door([from, at(1, 0.63), to])
+
+  slanted = through_door([from, at(1.125, 0.5), to])
+  expect round_route(two_rooms(at(1.25, 1)), slanted, 2, no_limit) == slanted
+}
+
+// An L, whose inner corner is here.
+fn bent_hall(corner: Point) -> Level {
+  var blueprint = grid(["..", ".#"])
+  blueprint.vertices[4] = corner
+  Level.build(blueprint)
+}
+
+test "a bend is rounded away from its wall, but not into it" {
+  (from, to) = (at(2, 0.5), at(0.5, 2))
+  expect round_route(bent_hall(at(1.004, 1.004)), walk([from, at(1.004, 1.004), to]), 2, no_limit)
+    == walk([from, at(1, 1), to])
+
+  tight = walk([from, at(1.006, 1.006), to])
+  expect round_route(bent_hall(at(1.006, 1.006)), tight, 2, no_limit) == tight
+}
+
+test "rounding may take a path up to its limit, but not beyond" {
+  level = Level.build(grid([".."]))
+  [exact, rounded] = arrays.map([0.746, 0.75], y => walk([at(0, 0), at(1, y), at(2, 0)]))
+  expect round_route(level, exact, 2, 25_000) == rounded
+  expect round_route(level, exact, 2, 24_999) == exact
+}
