@@ -1,4 +1,4 @@
-// straighten [--direct] LEVEL TRIPS
+// straighten [--direct] [--places N] LEVEL TRIPS
 //
 // Prints a line of JSON for each trip, with its path. README.md describes the formats.
 import cli
@@ -8,22 +8,24 @@ import ./level { Level }
 import ./old_module
 import ./planner
 import ./report
+import ./rounding { Places, round_path }
 
 // Finds a straight path through a level for each trip.
 data Options {
-  level: cli.File,        // a JSON file with the floor's triangles, doors and ladders
+  level: cli.File,  // a JSON file with the floor's triangles, doors and ladders
   trips: cli.FileOrDash,  // a JSON file with a list of trips, or - for standard input
-  direct: Bool,           // cross open floor in a straight line, even outside the old corridor
+  direct: Bool,  // cross open floor in a straight line, even outside the old corridor
+  places: Places = rounding.all_places,  // round waypoints to N decimal places, where that's safe
 }
 
-Options is cli.Cli { level as "LEVEL", trips as "TRIPS" }
+Options is cli.Cli { level as "LEVEL", trips as "TRIPS", places as "--places N" }
 
 const exit_trip_without_path = 1
 const exit_bad_input = 2
 const exit_output_lost = 3
 
 // Returns whether every trip has a path.
-fn print_paths(level: Level, trips: [Trip], wants_direct: Bool) -> Bool {
+fn print_paths(level: Level, trips: [Trip], wants_direct: Bool, places: Places) -> Bool {
   claim if succeeds { planner.plan.calls.size == trips.size }
   claim if succeeds { io.write_stdout.calls.size == trips.size }
   claim if succeeds {
@@ -36,7 +38,8 @@ fn print_paths(level: Level, trips: [Trip], wants_direct: Bool) -> Bool {
   for trip in trips {
     outcome = planner.plan(level, edit finder, trip, wants_direct)
     if outcome.route() is none { all_have_paths = false }
-    io.write_stdout(report.line(level.blueprint, trip.name, outcome) + "\n")
+    rounded = round_path(level, outcome, places)
+    io.write_stdout(report.line(level.blueprint, trip.name, rounded) + "\n")
   }
 
   all_have_paths
@@ -52,7 +55,7 @@ fn main() -> u8 {
     return io.report(exit_bad_input, "straighten: can't use the trips: {e}")
   }
 
-  all_have_paths = print_paths(level, trips, options.direct) catch e {
+  all_have_paths = print_paths(level, trips, options.direct, options.places) catch e {
     return io.report(exit_output_lost, "straighten: the output is incomplete: {e}")
   }
 

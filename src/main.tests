@@ -481,12 +481,16 @@ test "a trip's path doesn't depend on the trips before it" (seed: u32, layout: L
   })
 }
 
-fn expect_direct(level: Str, trips: Str, exit_code: u8, lines: [Text]) {
+fn expect_lines(options: Str, level: Str, trips: Str, exit_code: u8, lines: [Text]) {
   with_tool(() => {
     write_file("level", level)
-    expect run_command("--direct level -", input: trips)
+    expect run_command("{options} level -", input: trips)
       == CommandResult { exit_code, stdout: lines.join("\n") + "\n" }
   })
+}
+
+fn expect_direct(level: Str, trips: Str, exit_code: u8, lines: [Text]) {
+  expect_lines("--direct", level, trips, exit_code, lines)
 }
 
 test "a trip crosses an empty room in one line, and one with no path is as before" with scenarios {
@@ -653,5 +657,93 @@ test "a direct path is weighed against the old one if the new one gave way" with
       + `"floor_check":{"old":"passed","new":"passed","direct":"passed"},`
       + `"waypoints":[{"at":[3,6,0]},{"at":[4,6.5,2]},{"at":[5,6.5,2]},{"at":[6,6.5,2]},`
       + `{"at":[7,6,0]}]}`,
+  ])
+}
+
+const ramp = `{"vertices":[[0,0,0],[0,4,0],[3,0,0],[3,4,0],[7,0,2],[7,4,2],[10,0,2],[10,4,2]],`
+  + `"triangles":[[0,2,3],[0,3,1],[2,4,5],[2,5,3],[4,6,7],[4,7,5]]}`
+
+const up_the_ramp = `{"name":"up the ramp","from":[1,1,0],"to":[8,3,2]}`
+
+test "--places rounds the waypoints, and the lengths keep their four places" with scenarios {
+  (places, foot, top) = each((1, "1.6", "2.7"), (2, "1.57", "2.71"), (4, "1.5714", "2.7143"))
+  trips = "[{up_the_ramp}," + `{"name":"on the flat","from":[0.5,0.5,0],"to":[2.5,3.5,0]}]`
+
+  expect_lines("--places {places}", ramp, trips, 0, [
+    `{"trip":"up the ramp","path":"new","old_length":8.1224,"new_length":7.7359,`
+      + `"floor_check":{"old":"passed","new":"passed"},"waypoints":[{"at":[1,1,0]},`
+      + "\{\"at\":[3,{foot},0]},\{\"at\":[7,{top},2]},"
+      + `{"at":[8,3,2]}]}`,
+    `{"trip":"on the flat","path":"new","old_length":3.6056,"new_length":3.6056,`
+      + `"floor_check":{"old":"passed","new":"passed"},"waypoints":[{"at":[0.5,0.5,0]},`
+      + `{"at":[2.5,3.5,0]}]}`,
+  ])
+}
+
+test "--places takes nothing but a whole number from 1 to 4" with scenarios {
+  places = each("5", "0", "-1", "2.5", "two", "99999999999999999999")
+  with_tool(() => {
+    write_file("level", ramp)
+    result = run_command("--places {places} level -", input: "[{up_the_ramp}]")
+    expect result.exit_code == 2 and result.stdout == "" and result.stderr.contains("--places")
+  })
+}
+
+test "a tie is rounded away from zero" with scenarios {
+  level = `{"vertices":[[-4,-2,0],[-4,2,0],[-2,-2,0],[-2,2,0],[-1.125,-2,-0.345],`
+    + `[-1.125,2,-0.345],[1.125,-2,0.345],[1.125,2,0.345],[2,-2,0],[2,2,0],[4,-2,0],[4,2,0]],`
+    + `"triangles":[[0,2,3],[0,3,1],[2,4,5],[2,5,3],[4,6,7],[4,7,5],[6,8,9],[6,9,7],`
+    + `[8,10,11],[8,11,9]]}`
+  trips = `[{"name":"over the dip and the hump","from":[-3,-1.5,0],"to":[3,1.5,0]}]`
+
+  expect_lines("--places 2", level, trips, 0, [
+    `{"trip":"over the dip and the hump","path":"new","old_length":7.8401,`
+      + `"new_length":6.9192,"floor_check":{"old":"passed","new":"passed"},`
+      + `"waypoints":[{"at":[-3,-1.5,0]},{"at":[-2,-1,0]},{"at":[-1.13,-0.56,-0.35]},`
+      + `{"at":[1.13,0.56,0.35]},{"at":[2,1,0]},{"at":[3,1.5,0]}]}`,
+  ])
+}
+
+test "waypoints that become the same point both stay, with no -0" with scenarios {
+  level = `{"vertices":[[-3,-2,0],[-3,2,0],[-0.004,-2,0],[-0.004,2,0],[0.003,-2,0.004],`
+    + `[0.003,2,0.004],[3,-2,0.004],[3,2,0.004]],"triangles":[[0,2,3],[0,3,1],[2,4,5],`
+    + `[2,5,3],[4,6,7],[4,7,5]]}`
+  trips = `[{"name":"over the sill","from":[-2,1,0],"to":[2,1,0]}]`
+
+  expect_lines("--places 2", level, trips, 0, [
+    `{"trip":"over the sill","path":"new","old_length":4.8566,"new_length":4.0011,`
+      + `"floor_check":{"old":"passed","new":"passed"},"waypoints":[{"at":[-2,1,0]},`
+      + `{"at":[0,1,0]},{"at":[0,1,0]},{"at":[2,1,0]}]}`,
+  ])
+}
+
+test "a bend is rounded away from its corner" with scenarios {
+  level = `{"vertices":[[0,0,0],[6,0,0],[6,2.004,0],[2.004,2.004,0],[2.004,6,0],[0,6,0]],`
+    + `"triangles":[[0,1,2],[0,2,3],[0,3,5],[3,4,5]]}`
+  trips = `[{"name":"around the corner","from":[5,1,0],"to":[1,5,0]}]`
+
+  expect_lines("--places 2", level, trips, 0, [
+    `{"trip":"around the corner","path":"new","old_length":7.996,"new_length":6.3195,`
+      + `"floor_check":{"old":"passed","new":"passed"},"waypoints":[{"at":[5,1,0]},`
+      + `{"at":[2,2,0]},{"at":[1,5,0]}]}`,
+  ])
+}
+
+test "a direct path is rounded too, and a trip with no path is as before" with scenarios {
+  level = `{"vertices":[[0,0,0],[0,4,0],[2,0,0],[2,4,0],[3,0,0],[3,4,0],[7,0,2],[7,4,2],[10,0,2],`
+    + `[10,4,2],[7,0,5],[10,0,5],[10,4,5],[7,4,5]],"triangles":[[0,2,3],[0,3,1],[2,4,5],`
+    + `[2,5,3],[4,6,7],[4,7,5],[6,8,9],[6,9,7],[10,11,12],[10,12,13]],`
+    + `"doors":[{"name":"gate","edge":[2,3]}],"ladders":[{"name":"rope","bottom":[9,1,2],`
+    + `"top":[9,1,5]}]}`
+  trips = `[{"name":"to the loft","from":[0.5,3,0],"to":[8,3,5]},{"name":"from nowhere",`
+    + `"from":[-1,1,0],"to":[1,1,0]}]`
+
+  expect_lines("--direct --places 3", level, trips, 1, [
+    `{"trip":"to the loft","path":"direct","old_length":15.4443,"new_length":14.5778,`
+      + `"direct_length":14.5778,"floor_check":{"old":"passed","new":"passed",`
+      + `"direct":"passed"},"waypoints":[{"at":[0.5,3,0]},{"at":[2,2,0]},{"at":[2,2,0],`
+      + `"door":"gate"},{"at":[3,1.857,0]},{"at":[7,1.286,2]},{"at":[9,1,2]},{"at":[9,1,5],`
+      + `"ladder":"rope"},{"at":[8,3,5]}]}`,
+    `{"trip":"from nowhere","path":"none","reason":"start_off_floor","waypoints":[]}`,
   ])
 }

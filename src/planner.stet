@@ -18,8 +18,18 @@ pub fn Outcome.route(self) -> Route? {
 }
 
 // The path that it would take without --direct.
-fn Outcome.usual_route(self) -> Route? {
+pub fn Outcome.usual_route(self) -> Route? {
   if self is :compared(choice, _) { choice.route } else { none }
+}
+
+// The same outcome, with another route in place of the one that the character is to take.
+pub fn Outcome.with_route(self, route: Route) -> Outcome {
+  match self {
+    :compared(choice, some(direct)) if direct.is_used =>
+      :compared(choice, Direct { ..direct, route })
+    :compared(choice, direct) => :compared(Choice { ..choice, route }, direct)
+    :impossible(_) => panic("the trip has no route to replace")
+  }
 }
 
 // The finder has to be one that was made for this level.

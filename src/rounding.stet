@@ -3,6 +3,7 @@
 import ./floor_check
 import ./geometry { Coordinate, Point }
 import ./level { Level }
+import ./planner { Outcome }
 import ./route { Leg, Route }
 import ./walkable { is_walkable }
 
@@ -37,7 +38,7 @@ spec fn is_nearest_point(point: Point, exact: Point, places: Places) -> Bool {
 
 // Rule 11. The waypoints, doors and ladders are the same, and each waypoint is rounded or left
 // alone.
-pub spec fn is_rounding_of(route: Route, exact: Route, places: Places) -> Bool {
+spec fn is_rounding_of(route: Route, exact: Route, places: Places) -> Bool {
   route.start == exact.start and route.legs.size == exact.legs.size and every i, leg in route.legs {
     leg.move == exact.legs[i].move
       and (leg.to == exact.legs[i].to or is_nearest_point(leg.to, exact.legs[i].to, places))
@@ -45,10 +46,24 @@ pub spec fn is_rounding_of(route: Route, exact: Route, places: Places) -> Bool {
 }
 
 // Rule 12. The route can stand in for the exact one.
-pub spec fn is_harmless(level: Level, route: Route, exact: Route, max_length: Int) -> Bool {
+spec fn is_harmless(level: Level, route: Route, exact: Route, max_length: Int) -> Bool {
   route.runs_between(exact.start, exact.end())
     and is_walkable(level, route)
     and route.length() <= max_length
+}
+
+// Rounds the path that the character is to take. It has been chosen and measured already.
+pub fn round_path(level: Level, take outcome: Outcome, places: Places) -> Outcome {
+  if places == all_places { return outcome }
+  :compared(choice, direct) = outcome else return outcome
+  usual = round_route(level, choice.route else return outcome, places, choice.old_measures.length)
+  if direct is some(own) and own.is_used {
+    // Rule 9. The trip would be given `usual` without --direct.
+    max_length = max(own.route.length(), usual.length())
+    outcome.with_route(round_route(level, own.route, places, max_length))
+  } else {
+    outcome.with_route(usual)
+  }
 }
 
 fn round_coordinate(exact: Coordinate, places: Places) -> Coordinate {
