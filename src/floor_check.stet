@@ -40,6 +40,19 @@ pub fn follow_line(level: Level, starts: [Size], line: Line) -> List<Size> {
   after_walk(level, starts.filter(triangle => level.triangles[triangle].holds(line.from)), line)
 }
 
+// The same for any legs in a row, with their doors and ladders.
+pub fn follow_legs(level: Level, starts: [Size], start: Point, legs: [Leg]) -> List<Size> {
+  var standing = starts.filter(triangle => level.triangles[triangle].holds(start)), from = start
+  for leg in legs {
+    invariant all_stand(level, standing, from)
+
+    standing = after_leg(level, standing, from, leg)
+    from = leg.to
+  }
+
+  standing
+}
+
 // Returns the triangles that the character is on after the leg, and none if it can't be done.
 fn after_leg(level: Level, standing: [Size], from: Point, leg: Leg) -> List<Size> {
   proved require all_stand(level, standing, from)

@@ -1,7 +1,7 @@
 // Rounds a path's waypoints for --places. The game follows the numbers that are printed, so the
 // rules have to hold for those, and a waypoint keeps its digits where they wouldn't.
-import ./floor_check
-import ./geometry { Coordinate, Point }
+import ./floor_check { follow_legs }
+import ./geometry { Coordinate, Point, distance }
 import ./level { Level }
 import ./planner { Outcome }
 import ./route { Leg, Route }
@@ -117,6 +117,71 @@ fn round_route(level: Level, exact: Route, places: Places, max_length: Int) -> R
   claim is_rounding_of(result, exact, places)
   claim result == exact or is_harmless(level, result, exact, max_length)
 
-  whole = round_some(exact, places, movable(level, exact))
-  if can_replace(level, whole, exact, max_length) { whole } else { exact }
+  // Waypoints can hold each other in place, and yet all move at once.
+  may_move = movable(level, exact)
+  whole = round_some(exact, places, may_move)
+  if can_replace(level, whole, exact, max_length) { return whole }
+
+  // Rounding one waypoint can make room for an earlier one, so it takes several passes.
+  var which = List.filled(exact.legs.size, false), route = exact
+  loop {
+    more = roundable(level, route, places, may_move, max_length)
+    if more.is_empty() { break }
+    for leg in more { which[leg] = true }
+    route = round_some(exact, places, which)
+  }
+
+  // The passes only propose a route. It's the floor check and the route's own measure that decide.
+  if can_replace(level, route, exact, max_length) { route } else { exact }
+}
+
+// Goes along the route once, rounding each waypoint that leaves it walkable and short enough.
+// Returns the legs whose ends moved.
+fn roundable(
+  level: Level,
+  route: Route,
+  places: Places,
+  may_move: [Bool],
+  max_length: Int,
+) -> List<Size> {
+  onward = footings_to_end(level, route)
+  var moved = List<Size>(), spare = F64(max_length) + 0.5 - route.exact_length()
+  var standing = level.triangles_under(route.start), from = route.start, at = 0
+
+  // A door has a waypoint before it and after it, at the same point. They have to move together.
+  for halt in route.legs.chunks_by(leg => leg.to) {
+    (exact, rounded, next) = (halt[0].to, round_point(halt[0].to, places), at + halt.size)
+    var legs = copy halt
+    if may_move[at] and rounded != exact {
+      ahead = route.legs[next]
+      added = (distance(from, rounded) + distance(rounded, ahead.to))
+        - (distance(from, exact) + distance(exact, ahead.to))
+      trial = halt.map(leg => Leg { ..leg, to: rounded })
+      landed = Set.of(follow_legs(level, standing, from, trial + [ahead]))
+      if added < spare and landed.has_any(Set.of(onward[next])) {
+        legs = trial
+        spare -= added
+        for leg in at..next { moved.push(leg) }
+      }
+    }
+
+    standing = follow_legs(level, standing, from, legs)
+    from = legs[0].to
+    at = next
+  }
+
+  moved
+}
+
+// Returns for each leg the triangles at its end from which the rest can be walked. It isn't enough
+// to get to a waypoint, since rounding can lead to the wrong side of a wall, or to the wrong floor.
+fn footings_to_end(level: Level, route: Route) -> List<List<Size>> {
+  var footings: List<List<Size>> = [level.triangles_under(route.end())]
+  for at in reverse 1..route.legs.size {
+    back = Leg { ..route.legs[at], to: route.legs[at - 1].to }
+    footings.push(follow_legs(level, footings[footings.size - 1], route.legs[at].to, [back]))
+  }
+
+  footings.reverse()
+  footings
 }

@@ -77,3 +77,41 @@ test "rounding may take a path up to its limit, but not beyond" {
   expect round_route(level, exact, 2, 25_000) == rounded
   expect round_route(level, exact, 2, 24_999) == exact
 }
+
+test "a bend that keeps its digits doesn't stop the other waypoints from being rounded" {
+  (from, corner, to) = (at(2, 0.5), at(1.006, 1.006), at(0.5, 2))
+  exact = walk([from, at(1.504, 0.751), corner, at(0.751, 1.504), to])
+  expect round_route(bent_hall(corner), exact, 2, no_limit)
+    == walk([from, at(1.5, 0.75), corner, at(0.75, 1.5), to])
+}
+
+test "both waypoints of a pause move together, when another has to stay" {
+  (from, rim, to) = (at(0, 0), at(1.5, 1.125), at(2, 0))
+  exact = through_door([from, at(1, 0.625), rim, to])
+  expect round_route(two_rooms(at(1, 1.25)), exact, 2, no_limit)
+    == through_door([from, at(1, 0.63), rim, to])
+}
+
+test "a waypoint isn't rounded through a thin wall, though the next one is on both sides" {
+  // The wall runs up x = 1.006 from y = 0 to its tip at y = 1. The trip starts on it, and ends
+  // east.
+  var blueprint = grid(["..", ".."])
+  for edit vertex in blueprint.vertices {
+    if vertex.x == meter { vertex.x += 60 }
+  }
+
+  blueprint.vertices.push(blueprint.vertices[1])
+  blueprint.triangles[0][1] = 9
+
+  exact = walk([at(1.006, 0), at(1.006, 0.2), at(1.006, 0.5), at(2, 0.5)])
+  expect round_route(Level.build(blueprint), exact, 1, no_limit) == exact
+}
+
+test "a later waypoint can make room for an earlier one, and the earliest gets it" {
+  // Rounding each of the first two peaks adds 2.2 cm, and rounding the third saves 2.7.
+  [exact, rounded] = arrays.map([[0.37, 0.37, 0.92], [0.4, 0.37, 0.9]], ([a, b, c]) => {
+    walk([at(0, 0), at(1, a), at(2, 0), at(3, b), at(4, 0), at(5, c), at(6, 0)])
+  })
+
+  expect round_route(Level.build(grid(["......"])), exact, 1, exact.length()) == rounded
+}

@@ -31,14 +31,19 @@ pub fn Route.links(self) -> List<Move> {
   @legs.map(leg => leg.move).filter(move => move != :walk)
 }
 
-// The distance walked and climbed, to the nearest unit. Only the total is rounded, so a straight
-// line measures the same however many legs it's cut into.
-pub fn Route.length(self) -> Int {
+// The distance walked and climbed, in units.
+pub fn Route.exact_length(self) -> F64 {
   var total = 0.0, from = @start
   for leg in @legs {
     total += distance(from, leg.to)
     from = leg.to
   }
 
-  total.round().to_int() else panic("a route that long wouldn't fit in memory")
+  total
+}
+
+// The distance walked and climbed, to the nearest unit. Only the total is rounded, so a straight
+// line measures the same however many legs it's cut into.
+pub fn Route.length(self) -> Int {
+  @exact_length().round().to_int() else panic("a route that long wouldn't fit in memory")
 }
