@@ -1,4 +1,5 @@
 // These tests run the real main, and the real C module, on a simulated machine.
+import arrays
 import json { Json }
 import server/scenarios { CommandResult, run_command, write_file }
 import ./floor_model
@@ -746,4 +747,113 @@ test "a direct path is rounded too, and a trip with no path is as before" with s
       + `"ladder":"rope"},{"at":[8,3,5]}]}`,
     `{"trip":"from nowhere","path":"none","reason":"start_off_floor","waypoints":[]}`,
   ])
+}
+
+// The ticket's rounding, by Stet's own decimals.
+fn nearest(point: Point, places: Int) -> Point {
+  [x, y, z] = arrays.map([point.x, point.y, point.z], units => {
+    (Meters.units(units).round(places, :half_up) else panic("it fits")).units
+  })
+
+  Point { x, y, z }
+}
+
+// Rounds the ends of the legs that are picked by their positions.
+fn with_nearest(route: Route, places: Int, is_picked: fn(Size) -> Bool) -> Route {
+  var rounded = route
+  for i, leg in route.legs {
+    if is_picked(i) { rounded.legs[i].to = nearest(leg.to, places) }
+  }
+
+  rounded
+}
+
+// Checks the line that was printed with --places against the one without, and returns its route.
+fn expect_rounded(
+  blueprint: Blueprint,
+  before: Line,
+  line: Line,
+  places: Int,
+  limit: Int,
+) -> Route {
+  expect Line { ..line, waypoints: before.waypoints } == before
+  exact = route_in(blueprint, before.waypoints) else panic("the waypoints make a route")
+  route = route_in(blueprint, line.waypoints) else panic("the waypoints make a route")
+  expect route.legs.size == exact.legs.size
+  expect route == with_nearest(exact, places, i => route.legs[i] != exact.legs[i])
+  expect keeps_rules(blueprint, route, exact, limit)
+
+  // Where the ticket and the rules agree, every waypoint is rounded.
+  plain = with_nearest(exact, places, _ => true)
+  if keeps_rules(blueprint, plain, exact, limit) { expect route == plain }
+
+  // Elsewhere, none keeps its digits that could do without them.
+  var first = 0
+  for halt in route.legs.chunks_by(leg => leg.to) {
+    further = with_nearest(route, places, i => first <= i < first + halt.size)
+    if further != route and halt[0].to != route.start {
+      expect not keeps_rules(blueprint, further, exact, limit)
+    }
+
+    first += halt.size
+  }
+
+  route
+}
+
+fn keeps_rules(blueprint: Blueprint, route: Route, exact: Route, limit: Int) -> Bool {
+  (route.start, route.end()) == (exact.start, exact.end())
+    and exact_length(route) < F64(limit) + 0.5
+    and floor_model.allows(blueprint, route)
+}
+
+type FewerPlaces = Int where 1 <= it <= 3
+
+test "--places rounds all that the rules allow, and changes nothing else" (
+  seed: u32,
+  terrain: Terrain,
+  layout: Layout,
+  places: FewerPlaces,
+) with scenarios {
+  World { level, trips } = World(seed, terrain, layout)
+  blueprint = level.blueprint
+  with_tool(() => {
+    write_file("world", level_file(blueprint))
+    var usual_lengths = Map<Size, Int>()
+    for command in ["world -", "--direct world -"] {
+      without = run_command(command, input: trips_file(trips))
+      expect run_command("--places 4 {command}", input: trips_file(trips)) == without
+
+      result = run_command("--places {places} {command}", input: trips_file(trips))
+      expect result.exit_code == without.exit_code and result.stderr == ""
+      expect result.stdout.lines().size == trips.size
+      for i, text in result.stdout.lines() {
+        before = json.decode_strict<Line>(without.stdout.lines()[i])
+        line = json.decode_strict<Line>(text)
+        if before.path == "none" {
+          expect line == before
+        } else if before.path == "direct" {
+          limit = max(before.direct_length?.units else panic("it's there"), usual_lengths[i])
+          _ = expect_rounded(blueprint, before, line, places, limit)
+        } else {
+          limit = before.old_length?.units else panic("it's there")
+          usual_lengths[i] = expect_rounded(blueprint, before, line, places, limit).length()
+        }
+      }
+    }
+  })
+}
+
+test "an old path is rounded too, unless that lengthens it" with scenarios {
+  (y, rounded) = each(("-4.008", "-2"), ("-4.012", "-2.006"))
+  with_tool(() => {
+    write_file(
+      "level",
+      "\{\"vertices\": [[-4,0,0], [0,{y},0], [4,0,0], [0,0,30]], \"triangles\": [[0,1,3], [1,2,3]]}",
+    )
+
+    line = run_trip("--places 2 level", "-4,0,0", "4,0,0").stdout
+    expect line.starts_with(`{"trip":"t","path":"old","reason":"longer",`)
+    expect line.ends_with("[\{\"at\":[-4,0,0]},\{\"at\":[0,{rounded},15]},\{\"at\":[4,0,0]}]}\n")
+  })
 }

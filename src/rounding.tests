@@ -1,4 +1,6 @@
 import arrays
+import ./choice { choose, weigh_direct }
+import ./input { Trip }
 import ./level { Blueprint, Door, Ladder }
 import ./samples { at, grid, meter, walk }
 
@@ -114,4 +116,24 @@ test "a later waypoint can make room for an earlier one, and the earliest gets i
   })
 
   expect round_route(Level.build(grid(["......"])), exact, 1, exact.length()) == rounded
+}
+
+test "rounding doesn't lengthen a direct path beyond the other one, as that would be printed" {
+  level = Level.build(grid([".."]))
+  trip = Trip { name: "t", from: at(0, 0), to: at(2, 0) }
+  (other_bend, printed_bend) = each(
+    (at(1, 0.51), at(1, 0.5)),
+    (at(1, 0.46), at(1, 0.5)),  // It's the same path, so it's rounded the same.
+    (at(0.5, 0.44), at(1, 0.46)),
+  )
+
+  [old_route, other, direct, printed] = arrays.map(
+    [at(1, 1), other_bend, at(1, 0.46), printed_bend],
+    bend => walk([trip.from, bend, trip.to]),
+  )
+
+  weighed = weigh_direct(level, trip, other, direct)
+  expect weighed.is_used
+  expect round_path(level, :compared(choose(level, trip, old_route, other), weighed), 1).route()
+    == printed
 }
