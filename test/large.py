@@ -27,6 +27,24 @@ def run(level, trips, *options):
     return lines
 
 
+def run_rounded(lines, places, *options):
+    """Runs the latest files again with --places, and compares that with the lines they gave."""
+    command = [os.environ["PROGRAM"], "--places", str(places), *options, "level.json", "trips.json"]
+    output = subprocess.run(command, check=True, stdout=subprocess.PIPE, timeout=300).stdout
+    rounded = [json.loads(line) for line in output.splitlines()]
+    assert len(rounded) == len(lines)
+    for before, line in zip(lines, rounded):
+        assert {**line, "waypoints": before["waypoints"]} == before
+        exact, points = ([point["at"] for point in each["waypoints"]] for each in [before, line])
+        assert len(points) == len(exact) and (points[0], points[-1]) == (exact[0], exact[-1])
+        assert sum(map(math.dist, points, points[1:])) < line["old_length"] + 0.0001
+        for point, was in zip(points, exact):
+            assert point == was or all(
+                round(a, places) == a and abs(a - b) < 0.5 / 10 ** places + 1e-9
+                for a, b in zip(point, was))
+    return rounded
+
+
 def grid(width, depth, is_floor, height):
     vertices = [[x, y, height(x, y)] for y in range(depth + 1) for x in range(width + 1)]
     triangles = []
@@ -77,6 +95,11 @@ def hills_with_pillars(size, trip_count):
         follow(line, 0.002)
     assert all(line["path"] == "new" for line in lines)
 
+    rounded = run_rounded(lines, 2)
+    assert len(json.dumps(rounded)) < 0.9 * len(json.dumps(lines))
+    for line in rounded + run_rounded(lines, 1):
+        follow(line, 0.05 + 1e-9)
+
     for usual, line in zip(lines, run(level, trips, "--direct")):
         assert line["floor_check"]["direct"] == "passed"
         if line["direct_length"] <= usual["new_length"]:
@@ -97,6 +120,12 @@ def a_million_triangles(trip_count):
         assert line["floor_check"]["direct"] == "passed"
         follow(line, 0.05 + 1e-9)
 
+    started = time.monotonic()
+    rounded = run_rounded(lines, 1, "--direct")
+    assert time.monotonic() - started < trip_count
+    for line in rounded:
+        follow(line, 0.05 + 1e-9)
+
 
 def one_long_hall():
     """The corridor has 200,000 triangles, and reaches the largest coordinate."""
@@ -112,6 +141,19 @@ def one_long_bumpy_hall():
                  lambda x, y: 1 if x > 99_990 else x % 2 * 0.04)
     [line] = run(level, [trip], "--direct")
     assert line["path"] == "direct" and len(line["waypoints"]) == 6
+
+
+def one_long_steep_hall():
+    """Of 100,000 waypoints, half would be rounded off the floor. Rounding the others soon makes
+    the path as long as the old one, which is nearly straight."""
+    trip = {"name": "hall", "from": [0, 0.9, 0], "to": [99_999, 0.2, 0]}
+    level = grid(99_999, 1, lambda x, y: True, lambda x, y: x % 3 * 2)
+    for vertex in level["vertices"]:
+        vertex[0] = round(vertex[0] + vertex[0] % 3 * 0.01 * (vertex[0] % 5), 3)
+    [line] = run_rounded(run(level, [trip]), 1)
+    points = [waypoint["at"] for waypoint in line["waypoints"]]
+    assert len(points) == 100_000 and line["old_length"] - line["new_length"] > 0.09
+    assert abs(sum(map(math.dist, points, points[1:])) - line["old_length"]) < 0.0001
 
 
 def ladder_at_a_hub(spokes):
@@ -144,4 +186,5 @@ hills_with_pillars(size=300, trip_count=200)
 a_million_triangles(trip_count=60)
 one_long_hall()
 one_long_bumpy_hall()
+one_long_steep_hall()
 ladder_at_a_hub(spokes=200_000)
