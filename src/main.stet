@@ -34,6 +34,15 @@ fn print_paths(level: Level, trips: [Trip], wants_direct: Bool, places: Places) 
 
   claim before planner.plan(_, _, _, is_direct) { is_direct == wants_direct }
 
+  // What's printed is the trip's plan after rounding, and rules 1 and 4 hold for that.
+  claim before round_path(_, planned, asked) {
+    asked == places and last planner.plan(_, _, _, _) returned planned
+  }
+
+  claim before report.line(_, _, shown) {
+    shown.is_sound(level) and last round_path(_, _, _) returned shown
+  }
+
   var finder = old_module.finder_for(level), all_have_paths = true
   for trip in trips {
     outcome = planner.plan(level, edit finder, trip, wants_direct)

@@ -18,12 +18,30 @@ pub fn Outcome.route(self) -> Route? {
 }
 
 // The path that it would take without --direct.
-pub fn Outcome.usual_route(self) -> Route? {
+fn Outcome.usual_route(self) -> Route? {
   if self is :compared(choice, _) { choice.route } else { none }
+}
+
+// Its path is walkable and measures no more than the line's `old_length`, with --direct or without.
+pub spec fn Outcome.is_sound(self, level: Level) -> Bool {
+  :compared(choice, _) = self else return true
+  every option in [@route(), @usual_route()] {
+    if option is some(route) {
+      is_walkable(level, route) and route.length() <= choice.old_measures.length
+    }
+  }
 }
 
 // The same outcome, with another route in place of the one that the character is to take.
 pub fn Outcome.with_route(self, route: Route) -> Outcome {
+  claim result.route() == route
+
+  // The choice, its reason, the lengths and the verdicts all stay.
+  claim self is :compared(choice, direct)
+    and result is :compared(new_choice, new_direct)
+    and new_choice == Choice { ..choice, route: new_choice.route }
+    and (new_direct?.measures, new_direct?.is_used) == (direct?.measures, direct?.is_used)
+
   match self {
     :compared(choice, some(direct)) if direct.is_used =>
       :compared(choice, Direct { ..direct, route })
@@ -38,6 +56,8 @@ pub fn plan(level: Level, edit finder: Finder, trip: Trip, wants_direct: Bool) -
   claim if result.route() is some(route) {
     is_safe(level, trip, route) and never_leaves_floor(level, route)
   }
+
+  claim result.is_sound(level)  // Rounding starts from this.
 
   // A trip is only refused for an end that really is off the floor. For any other, the C module is
   // asked once, about just that trip.

@@ -54,6 +54,30 @@ spec fn is_harmless(level: Level, route: Route, exact: Route, max_length: Int) -
 
 // Rounds the path that the character is to take. It has been chosen and measured already.
 pub fn round_path(level: Level, take outcome: Outcome, places: Places) -> Outcome {
+  // Rule 11. Only the waypoints of that path change, and with four places nothing does.
+  claim if places == 4 or (old outcome).route() is none { result == old outcome }
+  claim if (old outcome).route() is some(exact) {
+    result.route() is some(route)
+      and result == (old outcome).with_route(route)
+      and is_rounding_of(route, exact, places)
+  }
+
+  // Rule 12. It keeps its ends, stays walkable, and is no longer than the old path.
+  claim if (old outcome).route() is some(exact) {
+    result.route() is some(route) and route.runs_between(exact.start, exact.end())
+  }
+
+  claim if (old outcome).is_sound(level) { result.is_sound(level) }
+
+  // Rule 9. A direct path only gets longer if it's still no longer than the other, once rounded.
+  claim if (old outcome) is :compared(choice, some(direct))
+      and direct.is_used
+      and choice.route is some(usual)
+      and result.route() is some(route) {
+    route.length() <= direct.route.length()
+      or route.length() <= round_route(level, usual, places, choice.old_measures.length).length()
+  }
+
   if places == all_places { return outcome }
   :compared(choice, direct) = outcome else return outcome
   usual = round_route(level, choice.route else return outcome, places, choice.old_measures.length)
