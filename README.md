@@ -4,7 +4,8 @@ Finds straight paths for game characters. The old C module, in oldnav/, finds a 
 triangles for each trip and joins the midpoints of their shared edges, which zigzags. This command
 keeps that corridor, and pulls the path taut through it with the funnel algorithm, pausing at
 ladders and doors. A new path that's longer, or fails the floor check, gives way to the old one.
-With `--direct`, characters also cross open floor in a straight line.
+With `--direct`, characters also cross open floor in a straight line. With `--places`, the waypoints
+have shorter numbers.
 
 ## Running it
 Building needs a C compiler. Keep the folder tmp/main.foreign, which has the C module, beside the
@@ -62,6 +63,32 @@ A floor that goes twice around a vertex, passing through itself, can catch a pat
 On a grid of a million triangles, flat or hilly, the option adds about 0.02 seconds to a random
 trip.
 
+## Shorter numbers
+    tmp/main --places 2 demo/house.json demo/trips.json
+
+`--places N` rounds each waypoint's x, y and z to N decimal places, where N is 1, 2, 3 or 4. A tie
+goes away from zero. With 4, the output is the same as without the option.
+
+    {"trip":"up the ramp","path":"new","old_length":18.4826,"new_length":12.638,
+     "floor_check":{"old":"passed","new":"passed"},
+     "waypoints":[{"at":[11,5,0]},{"at":[6,6,0]},{"at":[5.43,10,2]},{"at":[5,13,2]}]}
+
+Rounding comes last, and applies to whichever path is printed. No waypoint is added or dropped, and
+every other field describes the paths before rounding.
+
+**Some waypoints keep their digits,** because the game follows the numbers as they're printed:
+- A trip's two ends, and a ladder's.
+- Any whose rounding would take the path off the floor, through a wall or out of a doorway.
+- Any whose rounding would make the path longer than `old_length`. That can be many of them if
+  the path is the old one, or barely shorter.
+- On a direct path, any whose rounding would make it longer than it was, and longer than the path
+  that the trip gets with `--places` alone.
+
+On hilly grids, two places made the output 15% smaller, or 11 to 14% with `--direct`. One place
+saved up to 24%, but 5% of the waypoints kept their digits, or over 20% with `--direct`. The option
+added 1 to 4 seconds to a hard path of over 100,000 waypoints, and too little to measure to a
+random trip on a million triangles.
+
 ## Input
 [demo/house.json](demo/house.json) is a level, and [demo/trips.json](demo/trips.json) a list of
 trips. Give `-` for the trips to read them from standard input.
@@ -113,6 +140,9 @@ ladder from one end to the other, and may step off onto any triangle that's ther
   order and its place.
 - A trip is refused as off the floor exactly when an end is. Otherwise the C module is asked once,
   about those two ends, and the trip is `unreachable` only if it finds no way.
+- `--places` changes nothing but the coordinates of the printed path's waypoints. Each waypoint is
+  either left alone or rounded to the nearest, with ties away from zero. With four places, nothing
+  changes.
 - A trip's line has its name, says whether the direct path, the new one, the old one or none was
   chosen, and has that path's waypoints in order, with the names of their doors and ladders. Each
   coordinate is a float within a thousandth of a millimeter of the true one. It has each path's own
@@ -121,7 +151,7 @@ ladder from one end to the other, and may step off onto any triangle that's ther
   every path exactly when each plan has one.
 
 These are checked on every trip, and it's proved that no path is chosen without them, whatever the
-C module answers:
+C module answers. All but the last are about the paths before `--places` rounds them.
 - The path is walkable, and starts and ends exactly where the trip does.
 - It pauses at the same doors and ladders as the old path, in order, and measures no longer, to
   0.1 mm.
@@ -131,6 +161,9 @@ C module answers:
 - No trip gains or loses a path because of `--direct`, or gets one that measures longer. The direct
   path is used whenever one is made that's walkable and no longer, and otherwise the trip keeps the
   path that it gets without the option.
+- After `--places`, the path is still walkable, has the same two ends and measures no longer than
+  `old_length`. It uses the same doors and ladders in order, though a pause may move within its
+  doorway. Rounding only lengthens a direct path if it's then no longer than the other one, rounded.
 
 The proofs are about runs that finish, and don't rule out a panic.
 
@@ -145,11 +178,14 @@ The proofs are about runs that finish, and don't rule out a panic.
 - A direct path is made, has the shape that's described above, goes through each door in the old
   path's direction, and keeps no change of slope that it could do without. Rounding can put it off a
   sheer slope too, and it then gives way.
+- `--places` rounds every waypoint when that breaks no rule, and otherwise leaves none that could be
+  rounded by itself.
 - Measuring a path's length. The proofs about "longer" take that measure as it is.
 - Which files are refused for anything but their ladders, that a good level is accepted, and the
   wording of each refusal.
 - Turning a length into meters, and that each number has exactly the right digits.
-- The command reads `--direct`, prints each trip's own line in order, and exits with the right code.
+- The command reads `--direct` and `--places`, prints each trip's own line in order, and exits with
+  the right code.
 
 The random levels have holes, thin walls, doors, ladders, hills, a ramp that passes over the floor,
 storeys 7 cm apart, ends up to 5 cm off the floor, and coordinates out to both limits. They're run
