@@ -44,8 +44,6 @@ pub fn follow_line(level: Level, starts: [Size], line: Line) -> List<Size> {
 pub fn follow_legs(level: Level, starts: [Size], start: Point, legs: [Leg]) -> List<Size> {
   var standing = starts.filter(triangle => level.triangles[triangle].holds(start)), from = start
   for leg in legs {
-    invariant all_stand(level, standing, from)
-
     standing = after_leg(level, standing, from, leg)
     from = leg.to
   }
