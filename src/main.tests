@@ -1,5 +1,4 @@
 // These tests run the real main, and the real C module, on a simulated machine.
-import arrays
 import json { Json }
 import server/scenarios { CommandResult, run_command, write_file }
 import ./floor_model
@@ -751,11 +750,8 @@ test "a direct path is rounded too, and a trip with no path is as before" with s
 
 // The ticket's rounding, by Stet's own decimals.
 fn nearest(point: Point, places: Int) -> Point {
-  [x, y, z] = arrays.map([point.x, point.y, point.z], units => {
-    (Meters.units(units).round(places, :half_up) else panic("it fits")).units
-  })
-
-  Point { x, y, z }
+  all = [point.x, point.y, point.z].filter_map(units => Meters.units(units).round(places, :half_up))
+  Point { x: all[0].units, y: all[1].units, z: all[2].units }
 }
 
 // Rounds the ends of the legs that are picked by their positions.

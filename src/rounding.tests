@@ -1,4 +1,3 @@
-import arrays
 import ./choice { choose, weigh_direct }
 import ./input { Trip }
 import ./level { Blueprint, Door, Ladder }
@@ -26,13 +25,13 @@ test "a trip's ends keep their digits, and the waypoints between are rounded" {
 test "a ladder's ends keep their digits" {
   (bottom, top) = (at(0.876, 0.5), at(2.123, 0.5))
   level = Level.build(Blueprint { ..grid([".#."]), ladders: [Ladder { name: "l", bottom, top }] })
-  [exact, rounded] = arrays.map([at(2.5, 0.456), at(2.5, 0.5)], bend => {
+  routes = [at(2.5, 0.456), at(2.5, 0.5)].map(bend => {
     var route = walk([at(0, 0), bottom, top, bend, at(3, 1)])
     route.legs[1].move = :ladder(0)
     route
   })
 
-  expect round_route(level, exact, 1, no_limit) == rounded
+  expect round_route(level, routes[0], 1, no_limit) == routes[1]
 }
 
 // Two squares with a door between them, whose posts are at (1, 0) and here.
@@ -75,7 +74,8 @@ test "a bend is rounded away from its wall, but not into it" {
 
 test "rounding may take a path up to its limit, but not beyond" {
   level = Level.build(grid([".."]))
-  [exact, rounded] = arrays.map([0.746, 0.75], y => walk([at(0, 0), at(1, y), at(2, 0)]))
+  exact = walk([at(0, 0), at(1, 0.746), at(2, 0)])
+  rounded = walk([at(0, 0), at(1, 0.75), at(2, 0)])
   expect round_route(level, exact, 2, 25_000) == rounded
   expect round_route(level, exact, 2, 24_999) == exact
 }
@@ -111,10 +111,8 @@ test "a waypoint isn't rounded through a thin wall, though the next one is on bo
 
 test "a later waypoint can make room for an earlier one, and the earliest gets it" {
   // Rounding each of the first two peaks adds 2.2 cm, and rounding the third saves 2.7.
-  [exact, rounded] = arrays.map([[0.37, 0.37, 0.92], [0.4, 0.37, 0.9]], ([a, b, c]) => {
-    walk([at(0, 0), at(1, a), at(2, 0), at(3, b), at(4, 0), at(5, c), at(6, 0)])
-  })
-
+  exact = walk([at(0, 0), at(1, 0.37), at(2, 0), at(3, 0.37), at(4, 0), at(5, 0.92), at(6, 0)])
+  rounded = walk([at(0, 0), at(1, 0.4), at(2, 0), at(3, 0.37), at(4, 0), at(5, 0.9), at(6, 0)])
   expect round_route(Level.build(grid(["......"])), exact, 1, exact.length()) == rounded
 }
 
@@ -127,10 +125,9 @@ test "rounding doesn't lengthen a direct path beyond the other one, as that woul
     (at(0.5, 0.44), at(1, 0.46)),
   )
 
-  [old_route, other, direct, printed] = arrays.map(
-    [at(1, 1), other_bend, at(1, 0.46), printed_bend],
-    bend => walk([trip.from, bend, trip.to]),
-  )
+  [old_route, other, direct, printed] = [at(1, 1), other_bend, at(1, 0.46), printed_bend].map(
+    bend => walk([trip.from, bend, trip.to])
+  ) else panic("there are four")
 
   weighed = weigh_direct(level, trip, other, direct)
   expect weighed.is_used
