@@ -127,6 +127,10 @@ edge that the two share, and if that edge has a door, only by pausing in that do
 ladder from one end to the other, and may step off onto any triangle that's there.
 [src/walkable.stet](src/walkable.stet) has the exact words.
 
+A walkable path may start and end on any triangle that's there. So if a trip's end is on a thin wall
+or in a doorway, either side counts. If a floor is drawn twice, either copy counts, and a door on
+just one of them stops nobody.
+
 - The level has just the file's triangles, doors and ladders, and the trips just the file's names
   and ends. This starts from what Stet's JSON reader returns.
 - A level is only accepted if every ladder's ends are on the floor and clear. If it's refused for a
@@ -142,13 +146,13 @@ ladder from one end to the other, and may step off onto any triangle that's ther
   about those two ends, and the trip is `unreachable` only if it finds no way.
 - `--places` changes nothing but the coordinates of the printed path's waypoints. Each waypoint is
   either left alone or rounded to the nearest, with ties away from zero. With four places, nothing
-  changes.
+  changes. That it rounds all the waypoints it can is only tested.
 - A trip's line has its name, says whether the direct path, the new one, the old one or none was
   chosen, and has that path's waypoints in order, with the names of their doors and ladders. Each
   coordinate is a float within a thousandth of a millimeter of the true one. It has each path's own
-  measure and verdict, and the reason that was chosen.
-- Unless output is lost, there are as many plans and lines as trips, and the run counts as having
-  every path exactly when each plan has one.
+  length and floor check, from before `--places`, and the reason that was chosen.
+- Unless output is lost, as many lines are printed as there are trips, and the program can tell
+  whether any was left without a path.
 
 These are checked on every trip, and it's proved that no path is chosen without them, whatever the
 C module answers. All but the last are about the paths before `--places` rounds them.
@@ -165,7 +169,10 @@ C module answers. All but the last are about the paths before `--places` rounds 
   `old_length`. It uses the same doors and ladders in order, though a pause may move within its
   doorway. Rounding only lengthens a direct path if it's then no longer than the other one, rounded.
 
-The proofs are about runs that finish, and don't rule out a panic.
+Rounding can also shorten that other path. So with `--places`, a trip's printed path can be a few
+centimeters longer with `--direct` than without it.
+
+The proofs are about runs that finish, and don't rule out a panic or a slow run.
 
 ## What's only tested
 - The C module is given the level, and finds the shortest way by midpoints whenever there is a way.
