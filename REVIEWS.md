@@ -67,3 +67,57 @@ README.md or NOTES.md allows each of these, but they could hurt.
   up to 240,000, and on 15,000 halls with a repeating pattern. None of these was slow.
 - Odd values for `--places`, odd numbers and names, repeated fields, empty and cut-off files, files
   that are pipes, a link to the program, a full disk, and the program's output as its input.
+
+## 2027-01-07, a second review of the same code
+No new bug was found. The one above is still open, since no code has changed.
+
+### For the owner to decide
+1. **A character can climb a ladder and come straight back down, just to cross an empty room.** This
+   is a room of 20 by 20 m, with a ladder to a loft:
+
+       {"vertices": [[0,0,0], [20,0,0], [20,20,0], [0,20,0], [0,0,3], [3,0,3], [0,3,3]],
+        "triangles": [[0,1,2], [0,2,3], [4,5,6]],
+        "ladders": [{"name": "loft", "bottom": [1,1,0], "top": [1,1,3]}]}
+
+   The trip from `[3,1,0]` to `[1,3,0]` is 2.83 m over open floor. It gets this path of 10 m, with
+   or without `--direct`, and every check says `passed`:
+
+       [{"at":[3,1,0]}, {"at":[1,1,0]}, {"at":[1,1,3],"ladder":"loft"},
+        {"at":[1,1,0],"ladder":"loft"}, {"at":[1,3,0]}]
+
+   It takes a ladder whose end is on a shared edge or vertex of large triangles, which README.md
+   calls clear. Here 1.4% of random trips across the room did it, or 0.8% with the ladder in the
+   corner at `[0,0,0]`. It happens in a room of 8 m too. With the ladder a millimeter off the
+   diagonal, none did, and the trip above is a straight line.
+
+   Players would see this, and no document warns of it. It isn't listed as a bug only because the
+   old path makes the same climb, SPEC.md says to use the same ladders as before, and NOTES.md says
+   that the old module stands. Should the old search change, or may a new path leave out such a climb?
+2. **Two trips in a row can take a character through a thin wall.** Two rooms meet at a wall along
+   x = 4, and the east one is sealed. The trip from `[3,1,0]` to `[5,1,0]` is `unreachable`. But the
+   trips from `[3,1,0]` to `[4,1,0]`, and from there to `[5,1,0]`, both pass. NOTES.md allows it,
+   since an end on a wall is on whichever side suits. It matters if the game starts a trip where the
+   last one ended, as at a switch on a wall. Should the line warn of such an end?
+
+### What was tried
+- About 600,000 trips on 40,000 random levels, with and without `--direct`. They had long, irregular
+  triangles, holes, thin walls, doors, ladders and bumps, and two thirds were spirals that pass over
+  themselves, 99 km out. Separate slow models checked what the last review hadn't:
+  - The old path is the shortest by midpoints, and a new path is the shortest in its corridor.
+  - A direct path that isn't straight is as long as the old path pulled tight.
+  - A direct path takes each door in the old direction, and keeps no waypoint that it could lose,
+    apart from those at a wall's corner or a door's post, which weren't tried.
+  - Another 11,000 levels were refused, each for the right ladder and with the right reason.
+
+  The models' corridors came from the same C module. Six trips differed, each because it had a
+  second corridor that was exactly as short. About 60 more were skipped because the two corridors'
+  pauses differed.
+- Stairs with nearly upright risers, square on and at an angle. With risers of up to 1 m, at most 1
+  trip in 2,000 kept its zigzag. Over a 3 m cliff that's 3 mm deep, at an angle, 27% did, as
+  `off_floor`. README.md warns of that.
+- Time: 9.7 million triangles (19 s), 200,000 trips, 200,000 ladders, 50,000 doors on one path, a
+  tower of 30,000 floors, a fan of 100,000 triangles, and `--direct` on long halls with eight kinds
+  of bumps and slopes. None was slow.
+- Closed standard streams, a byte order mark, a file name that isn't UTF-8, huge exponents, a missing
+  tmp/main.foreign, and the C module's process being killed during a run. The last stops the
+  program with a panic and exit code 101, so it can't pass for a finished run.
