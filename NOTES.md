@@ -1,14 +1,5 @@
 # Notes
 
-## Open questions
-- The ticket for `--places` rounds every waypoint, but that can move a trip's end or a ladder's, cut
-  a wall's corner, miss a doorway, or make a path longer than the old one. Rules 1 to 4, 7 and 9
-  forbid those, so for now such a waypoint keeps its digits (rule 12). Should any of them bend
-  instead, to save more space?
-- Paths are chosen before rounding. So if rounding happens to shorten a trip's other path, a direct
-  path that had just beaten it can end up a little the longer of the two. For now it's still used,
-  since `--places` mustn't change `path`. Should it give way then?
-
 ## Rules that must always hold
 1. A character never leaves the walkable floor. It doesn't cross a gap, a wall or a closed door, and
    it doesn't fly over a slope or sink into one.
@@ -27,19 +18,20 @@
 9. Rules 1 to 4 hold with `--direct` too, and no trip loses its path, or gets a longer one, because
    of it. A direct path gives way only if it's longer than the path that the trip gets without the
    option, or fails the floor check. That's settled before `--places` rounds either one, and
-   rounding never lengthens a direct path beyond the other one, as that would be printed.
+   rounding never lengthens a direct path beyond the other one, as that would be printed. If it
+   shortens the other one, and so leaves the direct path a little longer, that's still used.
 10. Seen from above, and rounding aside, a direct path bends only at a pause, or around a wall's
     corner or a door's post, or at a vertex that the floor goes twice around. Until `--places`
     rounds it, it keeps no change of slope that it could do without.
 11. Without `--places`, or with `--places 4`, no waypoint is moved. The option changes nothing in a
     line but the coordinates of its waypoints, and moves none by more than half of the Nth place.
 12. Rules 1 to 4 and 7 hold for the waypoints as they're printed, with `--places` too. A waypoint is
-    rounded unless that would break one of them, or rule 9.
+    rounded unless that would break one of them, or rule 9. No rule bends to save space.
 
 ## Other rules
 - The module in oldnav/ stands as the old module.
-- Doors are free in its search. So now and then a character goes out by one edge of a wide door and
-  back in by another, or uses one edge while it walks along the doorway from another.
+- Doors are free in its search. So a character may use one edge of a wide door while it walks along
+  the doorway from another.
 - If the old path fails the floor check too, the trip gets no path.
 - A character is a point, so a taut path touches corners. It pauses in the middle of a door's edge,
   though `--places` may move that point within the doorway.

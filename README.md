@@ -114,6 +114,14 @@ those triangles, over shared edges that have no door.
 Moving the ladder's end onto one side cures it. Beside a wall or a door, a millimeter is enough.
 Between two floors, put it more than 5 cm from the other one.
 
+**Keep a trip's ends a millimeter off any thin wall.** An end that's on one counts as being on
+either side. So two trips in a row can cross that wall, if the first ends on it and the second
+starts there.
+
+**A character can take doors and ladders that it doesn't need.** The old search measures by
+midpoints, and every path keeps its doors and ladders. So a trip can go through a wide door and
+back, or up one ladder and down another, where open floor is shorter.
+
 A new path is taut within its corridor, which the old module chooses by midpoints. So in an empty
 room of small triangles most paths keep a bend, and a few are over 10% longer than a beeline. On a
 flat grid, the old paths were 19% longer than a beeline, and the new ones 2%. A level of a million
