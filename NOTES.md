@@ -27,6 +27,8 @@
     line but the coordinates of its waypoints, and moves none by more than half of the Nth place.
 12. Rules 1 to 4 and 7 hold for the waypoints as they're printed, with `--places` too. A waypoint is
     rounded unless that would break one of them, or rule 9. No rule bends to save space.
+13. No path climbs a ladder only to come straight back, by that ladder or a copy of it, and no trip
+    loses its path because of that.
 
 ## Other rules
 - The module in oldnav/ stands as the old module.

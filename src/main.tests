@@ -925,3 +925,49 @@ test "a trip may still go up one ladder and down another" with scenarios {
       + `{"at":[1,2,0],"ladder":"north"},{"at":[1,3,0]}]}`,
   ])
 }
+
+// Whether a climb ends where the one before it began, and began where that one ended.
+fn comes_back(route: Route) -> Bool {
+  var climbs = List<(Point, Point)>(), from = route.start
+  for leg in route.legs {
+    if leg.move is :ladder(_) { climbs.push((from, leg.to)) }
+    if leg.move is :ladder(_) and climbs.get(climbs.size - 2) == (leg.to, from) { return true }
+    from = leg.to
+  }
+
+  false
+}
+
+test "no path climbs a ladder only to come back, and every trip that has a way gets one" (
+  seed: u32,
+  terrain: Terrain,
+  layout: Layout,
+) with scenarios {
+  World { level, trips } = World(seed, terrain, Layout { ..layout, has_shelves: true })
+  blueprint = level.blueprint
+  has_way = trips.map(((from, to)) => floor_model.has_a_way(blueprint, from, to))
+  with_tool(() => {
+    write_file("world", level_file(blueprint))
+    for options in ["", "--direct", "--places 2"] {
+      lines = run_command("{options} world -", input: trips_file(trips)).stdout.lines()
+      routes = lines.map(line => route_in(blueprint, json.decode_strict<Line>(line).waypoints))
+      expect routes.map(route => route is not none) == has_way
+      expect not routes.any(found => found is some(route) and comes_back(route))
+    }
+  })
+}
+
+test "among shelves, the old search often climbs a ladder only to come back" {
+  var count = 0
+  for seed in 0..24 {
+    layout = Layout { ..Layout.numbered(seed), has_shelves: true }
+    World { level, trips } = World(u32(seed), Terrain.all[seed % 3], layout)
+    var finder = old_module.finder_for(level)
+    for (from, to) in trips {
+      found = finder.find(old_module.spot(level, from), old_module.spot(level, to))
+      if found is some(corridor) and comes_back(corridor.old_route()) { count += 1 }
+    }
+  }
+
+  expect count > 5
+}

@@ -5,7 +5,7 @@ import ./level { Level }
 import ./old_module { Finder, spot }
 import ./route { Route, pauses_in }
 import ./straighten { straighten }
-import ./walkable { is_on_floor, is_walkable, never_leaves_floor }
+import ./walkable { is_on_floor, is_walkable, never_climbs_back, never_leaves_floor }
 
 pub type Obstacle = start_off_floor | end_off_floor | unreachable
 
@@ -56,6 +56,9 @@ pub fn plan(level: Level, edit finder: Finder, trip: Trip, wants_direct: Bool) -
   claim if result.route() is some(route) {
     is_safe(level, trip, route) and never_leaves_floor(level, route)
   }
+
+  // So does rule 13.
+  claim if result.route() is some(route) { never_climbs_back(level, route.legs) }
 
   claim result.is_sound(level)  // Rounding starts from this.
 

@@ -36,9 +36,10 @@ pub type Site = near_origin | around_origin | lowest | highest | vast
 
 // What a world has beyond two separate storeys near the origin.
 pub data Layout {
-  has_ramp: Bool = false,    // It winds from the lower storey to the upper, passing between them.
+  has_ramp: Bool = false,  // It winds from the lower storey to the upper, passing between them.
   is_cramped: Bool = false,  // The storeys are 7 cm apart, so a point can be on two floors at once.
-  hovers: Bool = false,      // Trips and ladders end up to 5 cm above or below the floor.
+  hovers: Bool = false,  // Trips and ladders end up to 5 cm above or below the floor.
+  has_shelves: Bool = false,  // Their ladders are so short that the old search takes them.
   site: Site = :near_origin,
 }
 
@@ -65,6 +66,7 @@ pub fn World.new(seed: u32, terrain: Terrain, layout: Layout = Layout {}) -> Wor
   }
 
   trips = List.filled_by(6, _ => two_points_in(blueprint, edit rng, layout.hovers))
+  if layout.has_shelves { add_shelves(edit blueprint, edit rng, layout.hovers) }
   World { level: Level.build(blueprint), trips }
 }
 
@@ -142,6 +144,35 @@ fn add_doors(edit blueprint: Blueprint, edit rng: random.Rng, chance: F64) {
       }
     }
   }
+}
+
+// Each shelf is 13 cm above or below its ladder's foot, and leads nowhere. Some ladders have a
+// copy, which is upside down.
+fn add_shelves(edit blueprint: Blueprint, edit rng: random.Rng, hovers: Bool) {
+  feet = List.filled_by(16, _ => point_in(blueprint, edit rng, hovers))
+  for _, bottom in Map.of(feet, foot => (foot.flattened(), foot)) {
+    top = Point { ..bottom, z: inward(bottom.z, 1300) }
+    first = blueprint.vertices.size
+    blueprint.vertices.extend([
+      top,
+      Point { ..top, x: inward(top.x, 10) },
+      Point { ..top, y: inward(top.y, 10) },
+    ])
+    blueprint.triangles.push([first, first + 1, first + 2])
+    blueprint.ladders.push(Ladder { name: "shelf {first}", bottom, top })
+    if rng.chance(0.3) {
+      blueprint.ladders.push(Ladder { name: "copy {first}", bottom: top, top: bottom })
+    }
+  }
+
+  blueprint.ladders = blueprint.ladders.filter(
+    ladder => [ladder.bottom, ladder.top].all(end => floor_model.is_clear(blueprint, end))
+  )
+}
+
+// Moves a coordinate away from the nearer limit.
+fn inward(coordinate: Coordinate, by: Int) -> Coordinate {
+  if coordinate > 0 { coordinate - by } else { coordinate + by }
 }
 
 // The ramp leaves the east side of the lower storey by this row, turns back around one vertex,

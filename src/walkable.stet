@@ -2,7 +2,7 @@
 // proved to accept just the routes that this allows.
 import ./geometry { Point, is_on_edge, meet_on_edge }
 import ./level { Blueprint, Chain, Level, is_between, under_is_held }
-import ./route { Leg, Route }
+import ./route { Leg, Route, pauses_in }
 import ./span { Fraction, ends_of_line, in_order, is_on, is_point_on, line_of_one_point }
 
 part proofs/walkable
@@ -61,6 +61,20 @@ pub spec fn stands(level: Level, triangle: Int, point: Point) -> Bool {
 pub spec fn is_climb(level: Level, ladder: Size, from: Point, to: Point) -> Bool {
   level.blueprint.ladders.get(ladder) is some(own)
     and ((from, to) == (own.bottom, own.top) or (from, to) == (own.top, own.bottom))
+}
+
+// The second leg climbs back to where the first began, by the same ladder or a copy of it.
+pub spec fn climbs_back(level: Level, first: Leg, second: Leg) -> Bool {
+  first.move is :ladder(up)
+    and second.move is :ladder(down)
+    and is_climb(level, up, second.to, first.to)
+    and is_climb(level, down, first.to, second.to)
+}
+
+// Rule 13. However the character walks between two pauses, the second doesn't undo the first.
+pub spec fn never_climbs_back(level: Level, legs: [Leg]) -> Bool {
+  pauses = pauses_in(legs)
+  every i in 1..pauses.size { not climbs_back(level, pauses[i - 1], pauses[i]) }
 }
 
 // The leg can take a character from the triangle `before` to the triangle `after`.
