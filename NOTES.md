@@ -4,7 +4,8 @@
 1. A character never leaves the walkable floor. It doesn't cross a gap, a wall or a closed door, and
    it doesn't fly over a slope or sink into one.
 2. A path starts and ends exactly where I asked.
-3. A character uses the same ladders and doors as before, in the same order, and pauses at each.
+3. A character uses the same ladders and doors as the old path, in the same order, and pauses at
+   each. The old path is the old module's, less the climbs that rule 13 leaves out.
 4. No path is longer than the old one.
 5. A new path that is longer, or fails the floor check, gives way to the old one. No other does.
    That settles the path that a trip gets without `--direct`.
@@ -34,6 +35,9 @@
 - The module in oldnav/ stands as the old module.
 - Doors are free in its search. So a character may use one edge of a wide door while it walks along
   the doorway from another.
+- Where a climb is left out, the corridor goes around the ladder's end by the fewest triangles, and
+  never through a door. So a new path may still bend there. `--places` may round that point.
+- A ladder whose two ends are the same point is used like any other, since nothing comes back.
 - If the old path fails the floor check too, the trip gets no path.
 - A character is a point, so a taut path touches corners. It pauses in the middle of a door's edge,
   though `--places` may move that point within the doorway.

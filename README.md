@@ -114,6 +114,11 @@ those triangles, over shared edges that have no door.
 Moving the ladder's end onto one side cures it. Beside a wall or a door, a millimeter is enough.
 Between two floors, put it more than 5 cm from the other one.
 
+The old search can climb a ladder and come straight back, just to get to another triangle at its
+end. Such a climb, by one ladder or two with the same ends, is left out of all of a trip's paths.
+The old path walks to that end of the ladder and goes on from there with no pause, and the other
+paths needn't touch it.
+
 **Keep a trip's ends a millimeter off any thin wall.** An end that's on one counts as being on
 either side. So two trips in a row can cross that wall, if the first ends on it and the second
 starts there.
@@ -147,6 +152,10 @@ just one of them stops nobody.
 - A ladder takes a character nowhere but to its other end. At both ends, the character could step
   across to any triangle that's there, without moving or using a door. So climbing it and coming
   straight back gets a character nowhere that it couldn't step to on the spot.
+- Leaving out such climbs keeps every door. If the C module's path is walkable and has the right
+  ends, the trip still gets a path. One that has no such climb is left just as it is.
+- No path that's chosen climbs a ladder and then, at its next pause, climbs back by that ladder or a
+  copy of it.
 - The floor check passes every walkable path, and no other.
 - The new path and the direct one keep the old path's two ends, and each door and ladder in its
   order and its place.
@@ -186,7 +195,8 @@ The proofs are about runs that finish, and don't rule out a panic or a slow run.
 - The C module is given the level, and finds the shortest way by midpoints whenever there is a way.
   Its path is walkable, has the right ends and pauses in the middle of each door. So it's only
   tested that every trip which could have a path gets one. The module runs in a sandbox.
-- Turning the module's answer into the old path that the proofs speak of.
+- Turning the module's answer into the old path that the proofs speak of, and that a path which
+  loses a climb keeps all of its other waypoints and ladders.
 - Straightening gives a path, which is the shortest through its corridor, seen from above, and
   follows the slopes. On a sheer slope or a sliver of a triangle, rounding a waypoint to 0.1 mm can
   put it off the floor, and the old path is then used.
@@ -203,8 +213,9 @@ The proofs are about runs that finish, and don't rule out a panic or a slow run.
   the right code.
 
 The random levels have holes, thin walls, doors, ladders, hills, a ramp that passes over the floor,
-storeys 7 cm apart, ends up to 5 cm off the floor, and coordinates out to both limits. They're run
-from their files to the printed lines, and judged by a slow model that shares none of the program's
-geometry. Other random trips pass within 0.2 mm of a corner, on bumpy floors at any angle. Direct
-paths are tried on all of these, and on wide floors with few walls. Their shape is compared with a
-slow model of a string, which shares the funnel with the program.
+shelves that tempt a needless climb, storeys 7 cm apart, ends up to 5 cm off the floor, and
+coordinates out to both limits. They're run from their files to the printed lines, and judged by a
+slow model that shares none of the program's geometry. Other random trips pass within 0.2 mm of a
+corner, on bumpy floors at any angle. Direct paths are tried on all of these, and on wide floors
+with few walls. Their shape is compared with a slow model of a string, which shares the funnel with
+the program.

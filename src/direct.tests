@@ -3,6 +3,7 @@ import ./floor_model
 import ./geometry { leftness }
 import ./level { Blueprint, Door }
 import ./old_module { Corridor, finder_for, spot }
+import ./round_trips { without_round_trips }
 import ./route { Leg, Route }
 import ./samples {
   Layout, Terrain, World, at, bumpy_yard, grazing_trip, grid, meter, plaza, point_in, walk,
@@ -12,7 +13,7 @@ import ./string_model { StringModel }
 
 fn corridor_for(level: Level, from: Point, to: Point) -> Corridor? {
   var finder = finder_for(level)
-  finder.find(spot(level, from), spot(level, to))
+  without_round_trips(level, try finder.find(spot(level, from), spot(level, to)))
 }
 
 fn direct_route(blueprint: Blueprint, from: Point, to: Point) -> Route? {
@@ -100,7 +101,7 @@ fn old_stretches(blueprint: Blueprint, corridor: Corridor) -> List<OldStretch> {
       triangles = []
     }
 
-    triangles.push(step.triangle)
+    triangles.extend([step.triangle] + step.onward)
     triangles.dedup()
     to = step.leg.to
   }

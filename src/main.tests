@@ -4,6 +4,7 @@ import server/scenarios { CommandResult, run_command, write_file }
 import ./floor_model
 import ./geometry { Point }
 import ./level { Blueprint, Door, Ladder }
+import ./round_trips { without_round_trips }
 import ./route { Leg, Route }
 import ./samples { Layout, Terrain, World, grid }
 import ./straighten { straighten }
@@ -229,7 +230,7 @@ test "from the files to the printed lines, every trip keeps rules 1 to 5" (
       }
 
       found = finder.find(old_module.spot(level, from), old_module.spot(level, to))
-      corridor = found else panic("there's a way")
+      corridor = without_round_trips(level, found else panic("there's a way"))
       old_route = corridor.old_route()
       new_route = straighten(level, corridor) else panic("the corridor is whole")
       route = route_in(blueprint, line.waypoints) else panic("the waypoints make a route")
@@ -272,7 +273,8 @@ test "--direct keeps rule 9, and changes no more of a line than it has to" (
     for i, (from, to) in trips {
       line = json.decode_strict<Line>(result.stdout.lines()[i])
       var expected = json.decode_strict<Line>(without.stdout.lines()[i])
-      if finder.find(old_module.spot(level, from), old_module.spot(level, to)) is some(corridor) {
+      if finder.find(old_module.spot(level, from), old_module.spot(level, to)) is some(found) {
+        corridor = without_round_trips(level, found)
         route = straighten(level, corridor, :direct) else panic("the corridor is whole")
         expect route.start == from and route.end() == to
         expect pauses(route) == pauses(corridor.old_route())

@@ -86,7 +86,7 @@ static CorridorOrNone old_module_Finder_find(Finder *self, Spot start, Spot goal
   Corridor corridor = {.start = from_nav_point(steps[0].to), .first_triangle = steps[0].triangle};
   for (size_t i = 1; i < count; i++) {
     Leg leg = {from_nav_point(steps[i].to), move_of(steps[i])};
-    stet_push(&corridor.steps, (Step){leg, steps[i].triangle});
+    stet_push(&corridor.steps, (Step){.leg = leg, .triangle = steps[i].triangle});
   }
 
   return (CorridorOrNone){true, corridor};

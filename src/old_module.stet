@@ -15,7 +15,11 @@ pub spec fn Spot.is_at(self, level: Level, point: Point) -> Bool {
 pub data LadderEnds { bottom: Spot, top: Spot }
 
 // A leg of the old path, and the triangle that the character is in after it.
-pub data Step { leg: Leg, triangle: Size }
+pub data Step {
+  leg: Leg,
+  triangle: Size,
+  onward: List<Size> = [],  // Where a climb was left out, it then steps across these on the spot.
+}
 
 // The old path, and the triangles that it goes through.
 pub data Corridor { start: Point, first_triangle: Size, steps: List<Step> }

@@ -2,7 +2,8 @@
 import ./choice { Choice, Direct, choose, is_safe, weigh_direct }
 import ./input { Trip }
 import ./level { Level }
-import ./old_module { Finder, spot }
+import ./old_module { Corridor, Finder, spot }
+import ./round_trips { without_round_trips }
 import ./route { Route, pauses_in }
 import ./straighten { straighten }
 import ./walkable { is_on_floor, is_walkable, never_climbs_back, never_leaves_floor }
@@ -50,6 +51,11 @@ pub fn Outcome.with_route(self, route: Route) -> Outcome {
   }
 }
 
+// The old path is the one that the C module found, less any climb that comes straight back.
+fn old_corridor(level: Level, found: Corridor?) -> Corridor? {
+  without_round_trips(level, try found)
+}
+
 // The finder has to be one that was made for this level.
 pub fn plan(level: Level, edit finder: Finder, trip: Trip, wants_direct: Bool) -> Outcome {
   // Rules 1 and 2, whatever the C module answers.
@@ -78,9 +84,16 @@ pub fn plan(level: Level, edit finder: Finder, trip: Trip, wants_direct: Bool) -
 
   claim (result is :impossible(:unreachable)) == (Finder.find returned none)
 
-  // Rules 3 and 4, against the path that the C module found.
+  // No trip loses its path because a climb was left out.
   claim every Finder.find(_, _, _) returned found {
-    if found is some(corridor) and result.route() is some(route) {
+    if found is some(corridor) and is_safe(level, trip, corridor.old_route()) {
+      result.route() is not none
+    }
+  }
+
+  // Rules 3 and 4, against the old path.
+  claim every Finder.find(_, _, _) returned found {
+    if old_corridor(level, found) is some(corridor) and result.route() is some(route) {
       pauses_in(route.legs) == pauses_in(corridor.old_route().legs)
         and route.length() <= corridor.old_route().length()
     }
@@ -89,7 +102,7 @@ pub fn plan(level: Level, edit finder: Finder, trip: Trip, wants_direct: Bool) -
   // Rule 5. If the old path is safe, the trip gets a path. Without --direct it's the new one,
   // unless that's longer or can't be walked.
   claim every Finder.find(_, _, _) returned found {
-    if found is some(corridor) and is_safe(level, trip, corridor.old_route()) {
+    if old_corridor(level, found) is some(corridor) and is_safe(level, trip, corridor.old_route()) {
       result.usual_route()
         == if straighten(level, corridor) is some(new_route)
             and is_walkable(level, new_route)
@@ -109,7 +122,7 @@ pub fn plan(level: Level, edit finder: Finder, trip: Trip, wants_direct: Bool) -
 
   // The direct path is used unless it's longer or can't be walked. Else it changes nothing.
   claim every Finder.find(_, _, _) returned found {
-    if found is some(corridor) and result.usual_route() is some(usual) {
+    if old_corridor(level, found) is some(corridor) and result.usual_route() is some(usual) {
       result.route()
         == if wants_direct
             and straighten(level, corridor, :direct) is some(direct_route)
@@ -124,7 +137,7 @@ pub fn plan(level: Level, edit finder: Finder, trip: Trip, wants_direct: Bool) -
 
   // All that's reported is about those paths, and the choice of old or new ignores --direct.
   claim every Finder.find(_, _, _) returned found {
-    if found is some(corridor) {
+    if old_corridor(level, found) is some(corridor) {
       result is :compared(choice, direct)
         and choice == choose(level, trip, corridor.old_route(), straighten(level, corridor))
         and if wants_direct
@@ -142,7 +155,7 @@ pub fn plan(level: Level, edit finder: Finder, trip: Trip, wants_direct: Bool) -
   if start.triangles.is_empty() { return :impossible(:start_off_floor) }
   if goal.triangles.is_empty() { return :impossible(:end_off_floor) }
 
-  corridor = finder.find(start, goal) else return :impossible(:unreachable)
+  corridor = old_corridor(level, finder.find(start, goal)) else return :impossible(:unreachable)
   choice = choose(level, trip, corridor.old_route(), straighten(level, corridor))
   direct = if wants_direct and choice.route is some(usual) {
     straighten(level, corridor, :direct).map(route => weigh_direct(level, trip, usual, route))

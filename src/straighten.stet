@@ -37,7 +37,8 @@ pub fn straighten(level: Level, corridor: Corridor, style: Style = :in_corridor)
       stretch = Stretch { triangles: [], starts_at_door: stretch.ends_at_door }
     }
 
-    if stretch.triangles.last() != step.triangle { stretch.triangles.push(step.triangle) }
+    stretch.enter(step.triangle)
+    for triangle in step.onward { stretch.enter(triangle) }
     position = step.leg.to
   }
 
@@ -55,6 +56,15 @@ fn walk_on(edit route: Route, by_way_of: [Point], to: Point) {
 
 // The old path from the start or a pause to the next pause or the end.
 data Stretch { triangles: List<Size>, starts_at_door: Bool = false, ends_at_door: Bool = false }
+
+// Going straight back takes the last triangle out again, since the funnel can't follow a dead end.
+fn Stretch.enter(edit self, triangle: Size) {
+  if @triangles.get(@triangles.size - 2) == triangle {
+    @triangles.pop()
+  } else if @triangles.last() != triangle {
+    @triangles.push(triangle)
+  }
+}
 
 // Returns the waypoints of a taut path along the stretch, without its two ends.
 fn bends(level: Level, style: Style, from: Point, stretch: Stretch, to: Point) -> List<Point>? {

@@ -3,13 +3,14 @@ import ./floor_check
 import ./geometry { distance, leftness }
 import ./level { Blueprint, Door, Ladder }
 import ./old_module { finder_for }
+import ./round_trips { without_round_trips }
 import ./samples {
   Layout, Site, Terrain, World, at, bumpy_yard, grazing_trip, grid, meter, ridge, walk,
 }
 
 fn corridor_for(level: Level, from: Point, to: Point) -> Corridor? {
   var finder = finder_for(level)
-  finder.find(spot(level, from), spot(level, to))
+  without_round_trips(level, try finder.find(spot(level, from), spot(level, to)))
 }
 
 fn straightened(blueprint: Blueprint, from: Point, to: Point) -> Route? {
@@ -151,14 +152,18 @@ fn shortest_in(level: Level, corridor: Corridor) -> F64 {
       gates.push([position])
       total += shortest_through(gates) + distance_from_above(position, step.leg.to)
       gates = [[step.leg.to]]
-    } else if step.triangle != triangle {
-      shared = level.blueprint.triangles[triangle].filter(
-        vertex => level.blueprint.triangles[step.triangle].has(vertex)
-      )
-      gates.push(shared.map(vertex => level.blueprint.vertices[vertex]))
+      triangle = step.triangle
     }
 
-    triangle = step.triangle
+    for next in [step.triangle] + step.onward {
+      if next == triangle { continue }
+      shared = level.blueprint.triangles[triangle].filter(
+        vertex => level.blueprint.triangles[next].has(vertex)
+      )
+      gates.push(shared.map(vertex => level.blueprint.vertices[vertex]))
+      triangle = next
+    }
+
     position = step.leg.to
   }
 

@@ -53,6 +53,21 @@ def one_long_bumpy_hall():
     assert line["path"] == "direct" and len(line["waypoints"]) == 6
 
 
+def a_hall_of_needless_climbs(cells):
+    """The hall's far wall zigzags, so each shelf on its near wall is quicker than the midpoints."""
+    level = grid(cells, 1, lambda x, y: True, lambda x, y: 0)
+    for vertex in level["vertices"]:
+        vertex[1] *= 1 + vertex[0] % 2 * 8
+    level["ladders"] = [{"name": "shelf", "bottom": [x, 0, 0], "top": [x, 0, 0.06]}
+                        for x in range(1, cells)]
+    for x in range(1, cells):
+        first = len(level["vertices"])
+        level["vertices"] += [[x, 0, 0.06], [x, -0.1, 0.06], [x + 0.1, 0, 0.06]]
+        level["triangles"].append([first, first + 1, first + 2])
+    [line] = run(level, [{"name": "hall", "from": [0, 0, 0], "to": [cells, 0, 0]}], "--direct")
+    assert line["old_length"] == line["new_length"] == cells and len(line["waypoints"]) == 2
+
+
 def ladder_at_a_hub(spokes):
     """Every triangle of the floor is under the ladder's foot, and it takes two doors to part them."""
     half = spokes // 2
@@ -83,4 +98,5 @@ hills_with_pillars(size=300, trip_count=200)
 a_million_triangles(trip_count=60)
 one_long_hall()
 one_long_bumpy_hall()
+a_hall_of_needless_climbs(cells=100_000)
 ladder_at_a_hub(spokes=200_000)
