@@ -30,6 +30,7 @@
     rounded unless that would break one of them, or rule 9. No rule bends to save space.
 13. No path climbs a ladder only to come straight back, by that ladder or a copy of it, and no trip
     loses its path because of that.
+14. A level in which two triangles have the same three points is always refused.
 
 ## Other rules
 - The module in oldnav/ stands as the old module.

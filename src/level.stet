@@ -26,6 +26,27 @@ spec fn Blueprint.draws(self, number: Int, triangle: Triangle) -> Bool {
       or (@vertices.get(b) == triangle.c and @vertices.get(c) == triangle.b))
 }
 
+// The triangles with these numbers have the same three points, in any order.
+spec fn Blueprint.are_copies(self, first: Int, second: Int) -> Bool {
+  opaque
+  @triangles.get(first) is some(one)
+    and @triangles.get(second) is some(other)
+    and @has_points_of(one, other)
+    and @has_points_of(other, one)
+}
+
+spec fn Blueprint.has_points_of(self, corners: [Size; 3], others: [Size; 3]) -> Bool {
+  every other in others {
+    any corner in corners { @vertices.get(corner) == @vertices.get(other) }
+  }
+}
+
+spec fn Blueprint.has_no_copies_before(self, end: Int) -> Bool {
+  every second in 0..end {
+    every first in 0..second { not @are_copies(first, second) }
+  }
+}
+
 spec fn has_edge(corners: [Size; 3], a: Size, b: Size) -> Bool {
   [first, second, third] = corners
   a != b and (a == first or a == second or a == third) and (b == first or b == second or b == third)
@@ -158,6 +179,9 @@ pub type Level {
   // The floor is the designer's triangles, each under its own number, and nothing else.
   claim @triangles.size == @blueprint.triangles.size
   claim every number, triangle in @triangles { @blueprint.draws(number, triangle) }
+
+  // Rule 14. No triangle is drawn twice.
+  claim @blueprint.has_no_copies_before(@triangles.size)
 
   // The exits are exactly the ways that the designer drew, each with its own door.
   claim @exits.size == @triangles.size

@@ -133,3 +133,48 @@ test "random ladders are often accepted, and often refused for each reason" {
     expect verdicts.count(text => text.contains(words)) > 15
   }
 }
+
+// A world with a few more triangles, anywhere in its list. Each has the points of another in any
+// order, but for one that may be a millimeter higher or lower.
+fn with_copies(seed: u32, terrain: Terrain, layout: Layout) -> Blueprint {
+  var rng = random.new(seed)
+  var blueprint = Blueprint { ..World(seed, terrain, layout).level.blueprint, ladders: [] }
+  for _ in 0..1 + rng.below(3) {
+    corners = rng.choice(blueprint.triangles) else panic("the world has a floor")
+    var points = corners.map(corner => blueprint.vertices[corner])
+    rng.shuffle(edit points)
+    if rng.chance(0.5) {
+      points[0].z += if points[0].z > 0 { -10 } else { 10 }
+    }
+
+    first = blueprint.vertices.size
+    blueprint.vertices.extend(points)
+    blueprint.triangles.insert(rng.below(blueprint.triangles.size + 1), [
+      first,
+      first + 1,
+      first + 2,
+    ])
+  }
+
+  blueprint
+}
+
+fn verdict_on_copies(blueprint: Blueprint) -> Text {
+  all = blueprint.triangles.map(corners => corners.map(corner => blueprint.vertices[corner]))
+  for second, points in all {
+    if all[..second].find_where(others => others.all(point => points.has(point))) is some(first) {
+      return "triangles[{second}]: it has the same three points as triangles[{first}]"
+    }
+  }
+
+  "accepted"
+}
+
+test "a level is refused for its first triangle that repeats another, but not for a near miss" (
+  seed: u32,
+  terrain: Terrain,
+  layout: Layout,
+) {
+  blueprint = with_copies(seed, terrain, layout)
+  expect verdict(blueprint) == verdict_on_copies(blueprint)
+}
