@@ -76,6 +76,8 @@
 - The whole run is refused, with nothing printed, for an unknown field, a triangle with no area from
   above, two triangles on the same side of a shared edge, a door that isn't on a shared edge, two
   doors on one edge, or a ladder with an end that's off the floor or not clear.
+- A triangle that's drawn twice is only reported if the triangles and doors have no other flaw, and
+  before any ladder. A copy with the same vertex numbers is reported as on the same side of an edge.
 - A refusal for ladders names the first bad one in the file. If that one has an end off the floor,
   that's the reason given, even if its other end isn't clear.
 - Names needn't be unique, so a wide door can be several edges with one name.

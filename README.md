@@ -101,6 +101,12 @@ trips. Give `-` for the trips to read them from standard input.
 - A point is on the floor if it's within 5 cm above or below a triangle, edges included.
 - A character is a point, so draw the floor already shrunk by its radius.
 
+A level is refused if two triangles have the same three points, in any order, whatever their vertex
+numbers. The message names the first triangle that repeats an earlier one, and that earlier one.
+**Floors that overlap in any other way are accepted,** such as a copy that's a millimeter higher or
+is cut into other triangles. A trip that starts and ends on both can use either, so a door on just
+one of them stops nobody.
+
 Both ends of every ladder have to be *clear*, or the level is refused, even if no trip uses that
 ladder. An end is clear if all the triangles that it's on can be reached from each other, using only
 those triangles, over shared edges that have no door.
@@ -141,11 +147,12 @@ ladder from one end to the other, and may step off onto any triangle that's ther
 [src/walkable.stet](src/walkable.stet) has the exact words.
 
 A walkable path may start and end on any triangle that's there. So if a trip's end is on a thin wall
-or in a doorway, either side counts. If a floor is drawn twice, either copy counts, and a door on
-just one of them stops nobody.
+or in a doorway, either side counts. If it's on two floors that overlap, either floor counts.
 
 - The level has just the file's triangles, doors and ladders, and the trips just the file's names
   and ends. This starts from what Stet's JSON reader returns.
+- No level is accepted in which two triangles have the same three points. If it's refused for that,
+  the two that are chosen are the first triangle that repeats an earlier one, and that one.
 - A level is only accepted if every ladder's ends are on the floor and clear. If it's refused for a
   ladder, that's the first bad one, and the reason that's chosen is true of it, with an end off the
   floor coming first.
@@ -206,8 +213,8 @@ The proofs are about runs that finish, and don't rule out a panic or a slow run.
 - `--places` rounds every waypoint when that breaks no rule, and otherwise leaves none that could be
   rounded by itself.
 - Measuring a path's length. The proofs about "longer" take that measure as it is.
-- Which files are refused for anything but their ladders, that a good level is accepted, and the
-  wording of each refusal.
+- Which files are refused for anything but their ladders or a triangle that's drawn twice, which
+  kind of flaw comes first, that a good level is accepted, and the wording of each refusal.
 - Turning a length into meters, and that each number has exactly the right digits.
 - The command reads `--direct` and `--places`, prints each trip's own line in order, and exits with
   the right code.

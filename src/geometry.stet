@@ -35,6 +35,21 @@ pub fn Triangle.flattened(self) -> Triangle {
   Triangle { a: @a.flattened(), b: @b.flattened(), c: @c.flattened() }
 }
 
+// The same triangle, starting from its westmost corner, or the southern one of two. This is equal
+// for any two triangles that have the same points.
+pub fn Triangle.normalized(self) -> Triangle {
+  a = (@a.x, @a.y)
+  b = (@b.x, @b.y)
+  c = (@c.x, @c.y)
+  if a < b and a < c {
+    self
+  } else if b < c {
+    Triangle { a: @b, b: @c, c: @a }
+  } else {
+    Triangle { a: @c, b: @a, c: @b }
+  }
+}
+
 // The triangle has an edge between these points, and lies to its left.
 pub spec fn Triangle.has_side(self, from: Point, to: Point) -> Bool {
   (from, to) == (@a, @b) or (from, to) == (@b, @c) or (from, to) == (@c, @a)

@@ -1,5 +1,5 @@
 // A level that has been checked and linked up: its floor triangles, doors and ladders.
-import ./geometry { Point, Triangle, leftness }
+import ./geometry { Point, Triangle, leftness, same_corners_normalize_alike }
 import ./span { is_point_on }
 import ./triangle_index { TriangleIndex }
 
@@ -141,6 +141,12 @@ spec fn Flaw.is_true_of_ladders(self, blueprint: Blueprint) -> Bool {
   }
 }
 
+// If the flaw names a copy, it's the first triangle that repeats an earlier one, and it names both.
+spec fn Flaw.is_true_of_copies(self, blueprint: Blueprint) -> Bool {
+  :drawn_twice(first, second) = self else return true
+  first < second and blueprint.are_copies(first, second) and blueprint.has_no_copies_before(second)
+}
+
 // Why a blueprint can't be used. Each number is a position in one of its lists.
 pub type Flaw =
   | unknown_vertex(triangle: Size, vertex: Size)
@@ -148,6 +154,7 @@ pub type Flaw =
   | overlap(first: Size, second: Size)
   | misplaced_door(door: Size)
   | shared_doorway(first: Size, second: Size)
+  | drawn_twice(first: Size, second: Size)
   | ladder_off_floor(ladder: Size)
   | unclear_ladder(ladder: Size)
 
@@ -160,6 +167,8 @@ Flaw is Shown {
         "triangles[{second}]: it's on the same side of an edge as triangles[{first}]"
       :misplaced_door(door) => "doors[{door}]: it isn't on an edge that two triangles share"
       :shared_doorway(first, second) => "doors[{second}]: it's on the same edge as doors[{first}]"
+      :drawn_twice(first, second) =>
+        "triangles[{second}]: it has the same three points as triangles[{first}]"
       :ladder_off_floor(ladder) => "ladders[{ladder}]: one of its ends isn't on the floor"
       :unclear_ladder(ladder) =>
         "ladders[{ladder}]: one of its ends is on two floors, or on both sides of a wall or a door"
@@ -238,6 +247,7 @@ pub fn Level.build(take blueprint: Blueprint) -> Level {
   }
 
   claim if fails flaw { flaw.is_true_of_ladders(old blueprint) }
+  claim if fails flaw { flaw.is_true_of_copies(old blueprint) }
 
   corners = List.filled_by(blueprint.triangles.size, number => counterclockwise(blueprint, number))
   vertices = blueprint.vertices[..]
@@ -248,6 +258,7 @@ pub fn Level.build(take blueprint: Blueprint) -> Level {
   })
 
   exits = link(blueprint, corners)
+  check_copies(blueprint, triangles)
   index = TriangleIndex.new(triangles)
   check_ladders(blueprint, triangles, exits, index)
   Level { blueprint, triangles, exits, index }
@@ -279,6 +290,36 @@ fn holders(triangles: [Triangle], index: TriangleIndex, point: Point) -> List<Si
   claim are_holders(triangles, point, result)
 
   index.near(point).filter(number => triangles[number].holds(point))
+}
+
+// A character on a copy of a floor would pass the doors that only the other one has.
+fn check_copies(blueprint: Blueprint, triangles: [Triangle]) {
+  proved require are_drawn(blueprint, triangles)
+  claim if succeeds { blueprint.has_no_copies_before(triangles.size) }
+  claim if fails flaw {
+    flaw is :drawn_twice(_, _) and flaw.is_true_of_copies(blueprint)
+  }
+
+  var numbers = Map<Triangle, Size>()
+  numbers.reserve(triangles.size)
+  for number, triangle in triangles {
+    invariant blueprint.has_no_copies_before(number)
+    invariant every key, earlier in numbers {
+      earlier < number and triangles[earlier].normalized() == key
+    }
+
+    invariant every earlier in 0..number { numbers.has(triangles[earlier].normalized()) }
+
+    prove every earlier in 0..number {
+      blueprint.are_copies(earlier, number)
+        == (triangles[earlier].normalized() == triangle.normalized())
+    } by {
+      copies_are_equal(blueprint, triangles, earlier, number)
+    }
+
+    first = numbers.get_or_insert(triangle.normalized(), number)
+    if first != number { fail Flaw.drawn_twice(first, number) }
+  }
 }
 
 // A character may step off a ladder onto any triangle at its end, since the file can't say which

@@ -47,6 +47,19 @@ test "flawed triangles are refused" {
   )
 }
 
+test "a copy of a triangle is refused after every other flaw in the triangles and the doors" {
+  var twice = square()
+  twice.vertices.extend([at(1, 1), at(0, 0)])
+  twice.triangles.push([3, 4, 5])
+  expect Level.build(twice) fails :drawn_twice(1, 2)
+  expect Level.build(Blueprint { ..twice, doors: [door(0, 1)] }) fails :misplaced_door(0)
+
+  (last, flaw): ([Size; 3], Flaw) =
+    each(([0, 1, 9], :unknown_vertex(3, 9)), ([0, 1, 1], :no_area(3)), ([1, 2, 0], :overlap(0, 3)))
+  twice.triangles.push(last)
+  expect verdict(twice) == "{flaw}"
+}
+
 test "misplaced doors and ladders are refused" {
   misplaced = each(door(0, 1), door(1, 0), door(1, 3), door(0, 0), door(0, 9))
   expect Level.build(Blueprint { ..square(), doors: [misplaced] }) fails :misplaced_door(0)

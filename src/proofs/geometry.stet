@@ -36,3 +36,23 @@ pub proof fn meet_on_edge(first: Triangle, second: Triangle, from: Point, to: Po
   mean_is_between(u, v, 0, from.y, to.y, to.y, point.y, 0)
   mean_is_between(u, v, 0, from.z, to.z, to.z, point.z, height_tolerance)
 }
+
+pub spec fn Triangle.has_corners_of(self, other: Triangle) -> Bool {
+  every point in [other.a, other.b, other.c] { point == @a or point == @b or point == @c }
+}
+
+// Both go counterclockwise, so the same corners can only differ in which comes first.
+pub proof fn same_corners_normalize_alike(one: Triangle, other: Triangle) {
+  claim (one.has_corners_of(other) and other.has_corners_of(one))
+    == (one.normalized() == other.normalized())
+
+  Triangle { a, b, c } = one
+  prove leftness(a, c, b) < 0 and leftness(b, a, c) < 0 and leftness(c, b, a) < 0
+  prove (a.x, a.y) != (b.x, b.y) and (b.x, b.y) != (c.x, c.y) and (c.x, c.y) != (a.x, a.y)
+  prove other.a != other.b and other.b != other.c and other.c != other.a
+  prove if one.has_corners_of(other) {
+    (other.a, other.b, other.c) == (a, b, c)
+      or (other.a, other.b, other.c) == (b, c, a)
+      or (other.a, other.b, other.c) == (c, a, b)
+  }
+}

@@ -77,6 +77,18 @@ pub proof fn under_is_held(blueprint: Blueprint, triangles: [Triangle], number: 
     == (0 <= number < triangles.size and is_point_on(triangles[number], point))
 }
 
+proof fn copies_are_equal(blueprint: Blueprint, triangles: [Triangle], first: Int, second: Int) {
+  require are_drawn(blueprint, triangles) and 0 <= first < second < triangles.size
+  claim blueprint.are_copies(first, second)
+    == (triangles[first].normalized() == triangles[second].normalized())
+
+  (one, other) = (triangles[first], triangles[second])
+  prove blueprint.draws(first, one) and blueprint.draws(second, other)
+  prove blueprint.are_copies(first, second)
+    == (one.has_corners_of(other) and other.has_corners_of(one))
+  same_corners_normalize_alike(one, other)
+}
+
 spec fn are_holders(triangles: [Triangle], point: Point, numbers: [Size]) -> Bool {
   (every number in numbers { number < triangles.size and triangles[number].holds(point) })
     and every number, triangle in triangles {
