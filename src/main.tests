@@ -1019,3 +1019,19 @@ test "a hall may have a copy on another storey" with scenarios {
       + `{"at":[5,0.5,3]}]}`,
   ])
 }
+
+test "along a hall to a mound, all is rounded but the trip's ends and two waypoints"
+    with scenarios {
+  level = `{"vertices":[[-3,0,0],[-3,2.25,0],[-2,0,0],[-2,2.25,0],[-1,0,0],[-1,2.25,0],[0,0,0],`
+    + `[0,2.25,0],[1,0,2],[1,2.25,0.5],[2,-0.5,0],[2,2.25,1]],"triangles":[[0,1,3],[0,3,2],`
+    + `[2,3,5],[2,5,4],[4,5,7],[4,7,6],[6,7,9],[6,9,8],[8,9,11],[8,11,10]]}`
+  trips = `[{"name":"hall","from":[-3,1.125,0],"to":[2,0.875,0.5]}]`
+
+  expect_lines("--places 2", level, trips, 0, [
+    `{"trip":"hall","path":"old","reason":"longer","old_length":6.3817,"new_length":6.4904,`
+      + `"floor_check":{"old":"passed","new":"passed"},"waypoints":[{"at":[-3,1.125,0]},`
+      + `{"at":[-2.5,1.13,0]},{"at":[-2,1.13,0]},{"at":[-1.5,1.13,0]},{"at":[-1,1.13,0]},`
+      + `{"at":[-0.5,1.13,0]},{"at":[0,1.13,0]},{"at":[0.5,1.13,0.25]},{"at":[1,1.125,1.25]},`
+      + `{"at":[1.5,1.125,1.5]},{"at":[2,0.875,0.5]}]}`,
+  ])
+}
