@@ -1,7 +1,9 @@
 #!/usr/bin/env python3
-"""Times --places on long halls, where rounding one waypoint can be what lets the next be rounded."""
+"""Times --places on long halls, where rounding one waypoint can make room for the next."""
+import itertools
 import json
 import os
+import random
 import subprocess
 import sys
 
@@ -18,7 +20,7 @@ def hall(sections):
 
 
 def quickly_rounded(places, *options):
-    """Runs the latest files again. This takes a tenth of a second, but minutes if it's quadratic."""
+    """Runs the latest files again. It takes a tenth of a second, but minutes if it's quadratic."""
     command = [os.environ["PROGRAM"], "--places", str(places), *options, "level.json", "trips.json"]
     output = subprocess.run(command, check=True, stdout=subprocess.PIPE, timeout=5).stdout
     return [waypoint["at"] for waypoint in json.loads(output)["waypoints"]]
@@ -34,4 +36,29 @@ def hall_to_a_mound(cells):
     assert quickly_rounded(2) == quickly_rounded(2, "--direct") == expected
 
 
+def random_hall(cells):
+    """The mound keeps the trip on its old path, so rounding has under 0.1 mm of length to spend.
+    That may only be enough to start in a long cell, and to spread from there in either direction."""
+    lengths = random.choices([0.6, 0.8, 1], k=random.choice([1, 1, 2, 7])) * cells
+    for _ in range(random.choice([0, 1, 2, 20])):
+        lengths[random.randrange(cells)] = random.randrange(2, 40)
+    xs = [round(x, 1) for x in itertools.accumulate(lengths[:cells], initial=0)]
+    sections = [[[-x, 0, 0], [-x, 2.25, 0]] for x in reversed(xs)]
+    sections += [[[1, 0, 2], [1, 2.25, 0.5]], [[2, -0.5, 0], [2, 2.25, 1]]]
+    level = hall(sections)
+    level["doors"] = [{"name": "door", "edge": [2 * i, 2 * i + 1]}
+                      for i in random.sample(range(1, cells - 1), random.choice([0, 0, 1000]))]
+    if random.random() < 0.3:  # A carpet lies 3 cm over the floor, so there are two ways along.
+        first, carpet = len(level["vertices"]), hall(sections)
+        level["vertices"] += [[x, y, z + 0.03] for x, y, z in carpet["vertices"]]
+        level["triangles"] += [[first + a for a in corners] for corners in carpet["triangles"]]
+
+    ends = [[-xs[-1], 1.125, random.randrange(50) / 1000], [2, 0.875, 0.5]]
+    random.shuffle(ends)
+    run(level, [{"name": "hall", "from": ends[0], "to": ends[1]}])
+    quickly_rounded(2, *random.choice([[], ["--direct"]]))
+
+
 hall_to_a_mound(cells=8000)
+for _ in range(30):
+    random_hall(cells=8000)
