@@ -72,7 +72,7 @@
 - A direct path that's exactly as long as the trip's other path is used.
 - A trip's own ends are never moved, even if they're a little above or below the floor.
 - With `--places`, a waypoint has all three coordinates rounded, or none. If they can't all be
-  rounded, they're tried in order from the trip's start, until no more can be.
+  rounded, the one that adds the least length goes first, or the earlier of two, until no more can.
 - The whole run is refused, with nothing printed, for an unknown field, a triangle with no area from
   above, two triangles on the same side of a shared edge, a door that isn't on a shared edge, two
   doors on one edge, or a ladder with an end that's off the floor or not clear.

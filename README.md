@@ -85,9 +85,9 @@ every other field describes the paths before rounding.
   that the trip gets with `--places` alone.
 
 On hilly grids, two places made the output 15% smaller, or 11 to 14% with `--direct`. One place
-saved up to 24%, but 5% of the waypoints kept their digits, or over 20% with `--direct`. The option
-added 1 to 4 seconds to a hard path of over 100,000 waypoints, and too little to measure to a
-random trip on a million triangles.
+saved up to 24%, but 5% of the waypoints kept their digits, or over 20% with `--direct`. The option's
+time grows roughly in step with the path. It added up to a second to hard paths of 100,000 to
+200,000 waypoints, and too little to measure to a random trip on a million triangles.
 
 ## Input
 [demo/house.json](demo/house.json) is a level, and [demo/trips.json](demo/trips.json) a list of
@@ -211,7 +211,7 @@ The proofs are about runs that finish, and don't rule out a panic or a slow run.
   path's direction, and keeps no change of slope that it could do without. Rounding can put it off a
   sheer slope too, and it then gives way.
 - `--places` rounds every waypoint when that breaks no rule, and otherwise leaves none that could be
-  rounded by itself.
+  rounded by itself. It's timed on halls of 8,000 cells.
 - Measuring a path's length. The proofs about "longer" take that measure as it is.
 - Which files are refused for anything but their ladders or a triangle that's drawn twice, which
   kind of flaw comes first, that a good level is accepted, and the wording of each refusal.

@@ -1,6 +1,7 @@
 // Rounds a path's waypoints for --places. The game follows the numbers that are printed, so the
 // rules have to hold for those, and a waypoint keeps its digits where they wouldn't.
-import ./floor_check { follow_legs }
+import ./draft { Draft }
+import ./floor_check
 import ./geometry { Coordinate, Point, distance }
 import ./level { Level }
 import ./planner { Outcome }
@@ -146,7 +147,7 @@ fn round_route(level: Level, exact: Route, places: Places, max_length: Int) -> R
   whole = round_some(exact, places, may_move)
   if can_replace(level, whole, exact, max_length) { return whole }
 
-  // Rounding one waypoint can make room for an earlier one, so it takes several passes.
+  // A pass can open a way over another floor, or the other side of a wall, that only the next sees.
   var which = List.filled(exact.legs.size, false), route = exact
   loop {
     more = roundable(level, route, places, may_move, max_length)
@@ -159,8 +160,37 @@ fn round_route(level: Level, exact: Route, places: Places, max_length: Int) -> R
   if can_replace(level, route, exact, max_length) { route } else { exact }
 }
 
-// Goes along the route once, rounding each waypoint that leaves it walkable and short enough.
-// Returns the legs whose ends moved.
+// The waypoints between `before` and `after`, which are all at one point. A door has one on each
+// side, and they have to move together.
+data Halt { before: Size, after: Size, rounded: Point }
+
+// How much longer rounding would make the route. It's none if the halt is rounded already.
+fn Halt.cost(self, draft: Draft) -> F64? {
+  (from, exact, to) = (draft.point(@before), draft.point(@before + 1), draft.point(@after))
+  if exact == @rounded { return none }
+  (distance(from, @rounded) + distance(@rounded, to))
+    - (distance(from, exact) + distance(exact, to))
+}
+
+fn movable_halts(route: Route, places: Places, may_move: [Bool]) -> List<Halt> {
+  var halts = List<Halt>(), before = 0
+  for legs in route.legs.chunks_by(leg => leg.to) {
+    if may_move[before] {
+      rounded = round_point(legs[0].to, places)
+      halts.push(Halt { before, after: before + legs.size + 1, rounded })
+    }
+
+    before += legs.size
+  }
+
+  halts
+}
+
+// Rounds each waypoint that leaves the route walkable and short enough, and returns the legs whose
+// ends moved.
+//
+// The cheapest goes first, and then its two neighbors are tried again. So it doesn't take another
+// pass for one waypoint to make room for the next, in whatever order they lie.
 fn roundable(
   level: Level,
   route: Route,
@@ -168,44 +198,26 @@ fn roundable(
   may_move: [Bool],
   max_length: Int,
 ) -> List<Size> {
-  onward = footings_to_end(level, route)
-  var moved = List<Size>(), spare = F64(max_length) + 0.5 - route.exact_length()
-  var standing = level.triangles_under(route.start), from = route.start, at = 0
+  halts = movable_halts(route, places, may_move)
+  var draft = Draft(level, route), moved = List<Size>()
+  var spare = F64(max_length) + 0.5 - route.exact_length(), queue = Heap<(F64, Size)>()
+  for i, halt in halts {
+    if halt.cost(draft) is some(cost) { queue.push((cost, i), (a, b) => a < b) }
+  }
 
-  // A door has a waypoint before it and after it, at the same point. They have to move together.
-  for halt in route.legs.chunks_by(leg => leg.to) {
-    (exact, rounded, next) = (halt[0].to, round_point(halt[0].to, places), at + halt.size)
-    var legs = copy halt
-    if may_move[at] and rounded != exact {
-      ahead = route.legs[next]
-      added = (distance(from, rounded) + distance(rounded, ahead.to))
-        - (distance(from, exact) + distance(exact, ahead.to))
-      trial = halt.map(leg => Leg { ..leg, to: rounded })
-      landed = Set.of(follow_legs(level, standing, from, trial + [ahead]))
-      if added < spare and landed.has_any(Set.of(onward[next])) {
-        legs = trial
-        spare -= added
-        for leg in at..next { moved.push(leg) }
+  while queue.pop((a, b) => a < b) is some((cost, i)) and cost < spare {
+    halt = halts[i]
+    if halt.cost(draft) != cost { continue }  // It has been rounded, or queued again.
+    if not draft.try_move(level, halt.before, halt.after, halt.rounded) { continue }
+
+    spare -= cost
+    for leg in halt.before..halt.after - 1 { moved.push(leg) }
+    for next in [i - 1, i + 1] {
+      if halts.get(next)?.cost(draft) is some(new_cost) {
+        queue.push((new_cost, next), (a, b) => a < b)
       }
     }
-
-    standing = follow_legs(level, standing, from, legs)
-    from = legs[0].to
-    at = next
   }
 
   moved
-}
-
-// Returns for each leg the triangles at its end from which the rest can be walked. It isn't enough
-// to get to a waypoint, since rounding can lead to the wrong side of a wall, or to the wrong floor.
-fn footings_to_end(level: Level, route: Route) -> List<List<Size>> {
-  var footings: List<List<Size>> = [level.triangles_under(route.end())]
-  for at in reverse 1..route.legs.size {
-    back = Leg { ..route.legs[at], to: route.legs[at - 1].to }
-    footings.push(follow_legs(level, footings[footings.size - 1], route.legs[at].to, [back]))
-  }
-
-  footings.reverse()
-  footings
 }

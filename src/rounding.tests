@@ -1,7 +1,8 @@
+import random
 import ./choice { choose, weigh_direct }
 import ./input { Trip }
 import ./level { Blueprint, Door, Ladder }
-import ./samples { at, grid, meter, walk }
+import ./samples { at, gallery, grid, meter, stroll, walk }
 
 const no_limit = 1000 * meter
 
@@ -109,11 +110,29 @@ test "a waypoint isn't rounded through a thin wall, though the next one is on bo
   expect round_route(Level.build(blueprint), exact, 1, no_limit) == exact
 }
 
-test "a later waypoint can make room for an earlier one, and the earliest gets it" {
+test "a later waypoint can make room for an earlier one, and the earliest wins a tie" {
   // Rounding each of the first two peaks adds 2.2 cm, and rounding the third saves 2.7.
   exact = walk([at(0, 0), at(1, 0.37), at(2, 0), at(3, 0.37), at(4, 0), at(5, 0.92), at(6, 0)])
   rounded = walk([at(0, 0), at(1, 0.4), at(2, 0), at(3, 0.37), at(4, 0), at(5, 0.9), at(6, 0)])
   expect round_route(Level.build(grid(["......"])), exact, 1, exact.length()) == rounded
+}
+
+type Spare = Int where 0 <= it <= 20
+
+test "among walls and floors, with little length to spare, none is left that could be rounded" (
+  seed: u32,
+  spare: Spare,
+) {
+  var rng = random.new(seed)
+  level = gallery(edit rng)
+  exact = stroll(level, edit rng)
+  (places, limit) = (1 + rng.below(2), exact.length() + spare)
+  route = round_route(level, exact, places, limit)
+  for leg in 0..route.legs.size - 1 {
+    var further = copy route
+    further.legs[leg].to = round_point(route.legs[leg].to, places)
+    expect further == route or further.length() > limit or not floor_check.passes(level, further)
+  }
 }
 
 test "rounding doesn't lengthen a direct path beyond the other one, as that would be printed" {

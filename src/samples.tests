@@ -1,5 +1,6 @@
 // Levels for the other tests to use.
 import random
+import ./floor_check
 import ./floor_model
 import ./geometry { Coordinate, Point, Triangle, distance, leftness, max_coordinate }
 import ./level { Blueprint, Door, Exit, Ladder, Level }
@@ -284,6 +285,54 @@ pub fn ridge() -> Blueprint {
     ..flat,
     vertices: flat.vertices.map(v => if v.x == meter { Point { ..v, z: meter } } else { v }),
   }
+}
+
+const gallery_length = 12
+
+// A hall with thin walls along most of its middle, which is at y = 1.005. It may have a carpet 4 cm
+// over the floor, with a few holes. So a route can often be walked in several ways.
+pub fn gallery(edit rng: random.Rng) -> Level {
+  row = ".".repeat(gallery_length)
+  var blueprint = grid([row, row])
+  for edit vertex in blueprint.vertices { vertex.y += 50 }
+  for middle in gallery_length + 1..2 * (gallery_length + 1) {
+    if rng.chance(0.3) { continue }
+    for edit corners in blueprint.triangles[2 * gallery_length..] {
+      if corners.find(middle) is some(i) { corners[i] = blueprint.vertices.size }
+    }
+
+    blueprint.vertices.push(blueprint.vertices[middle])
+  }
+
+  if rng.chance(0.5) {
+    first = blueprint.vertices.size
+    carpet = blueprint.triangles.filter(_ => rng.chance(0.95))
+    blueprint.triangles.extend(carpet.map(([a, b, c]) => [first + a, first + b, first + c]))
+    blueprint.vertices.extend(blueprint.vertices.map(vertex => Point { ..vertex, z: 400 }))
+  }
+
+  Level.build(blueprint)
+}
+
+// A point near this one in a gallery. It's often on the middle line, and may be on either floor.
+pub fn nudged(point: Point, edit rng: random.Rng) -> Point {
+  Point {
+    x: point.x + 10 * rng.between(-5, 5),
+    y: meter + 50 + if rng.chance(0.6) { 0 } else { 10 * rng.between(-8, 8) },
+    z: [0, 0, 200, -130, 540][rng.below(5)],
+  }
+}
+
+// A walkable route down a gallery, which keeps close to its middle.
+pub fn stroll(level: Level, edit rng: random.Rng) -> Route {
+  var route = walk(List.filled_by(2 * gallery_length + 1, i => at(F64(i) / 2, 1.005)))
+  for leg in 0..route.legs.size - 1 {
+    var trial = route
+    trial.legs[leg].to = nudged(route.legs[leg].to, edit rng)
+    if floor_check.passes(level, trial) { route = trial }
+  }
+
+  route
 }
 
 // A yard with four pillars, turned to any angle. A few of its vertices are raised, or most of them.

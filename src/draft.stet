@@ -1,0 +1,68 @@
+// A walkable route whose waypoints can be moved, without a check of the whole route each time.
+import ./floor_check { follow_legs }
+import ./geometry { Point }
+import ./level { Level }
+import ./route { Leg, Route }
+
+// Waypoint 0 is the route's start, and each other is the end of the leg before it.
+//
+// It isn't enough to get to a waypoint, since a move can lead to the wrong side of a wall, or to
+// the wrong floor. So each has two lists of triangles. They're complete at first, but a move can
+// open ways that they don't show.
+pub type Draft {
+  pub readonly route: Route,
+  from_start: List<List<Size>>,  // A character can get to these from the route's start.
+  to_end: List<List<Size>>,      // From these, it can get to the route's end.
+}
+
+pub fn Draft.new(level: Level, route: Route) -> Draft {
+  last = route.legs.size
+  unknown = List.filled(last + 1, List<Size>())
+  var draft = Draft { route, from_start: unknown, to_end: unknown }
+  draft.from_start[0] = level.triangles_under(route.start)
+  draft.to_end[last] = level.triangles_under(route.end())
+  draft.look_again(level, 0, last)
+  draft
+}
+
+pub fn Draft.point(self, waypoint: Size) -> Point {
+  if waypoint == 0 { @route.start } else { @route.legs[waypoint - 1].to }
+}
+
+// Moves the waypoints between `before` and `after` to one point, and returns true, if the route is
+// then known to be walkable.
+pub fn Draft.try_move(edit self, level: Level, before: Size, after: Size, to: Point) -> Bool {
+  moved = @route.legs[before..after - 1].map(leg => Leg { ..leg, to })
+  landed = follow_legs(level, @from_start[before], @point(before), moved + [@route.legs[after - 1]])
+  if not Set.of(landed).has_any(Set.of(@to_end[after])) { return false }
+
+  for edit leg in @route.legs[before..after - 1] { leg.to = to }
+  @look_again(level, before, after)
+  true
+}
+
+// Follows the legs between two waypoints in each direction, and goes on for as long as a list loses
+// a triangle. One that only gains isn't passed on, or moves that opened and closed another floor by
+// turns would each go along the whole route.
+fn Draft.look_again(edit self, level: Level, before: Size, after: Size) {
+  for at in before + 1..@from_start.size {
+    found = follow_legs(level, @from_start[at - 1], @point(at - 1), [@route.legs[at - 1]])
+    has_lost = replace_list(edit @from_start[at], found)
+    if at >= after and not has_lost { break }
+  }
+
+  for at in reverse 0..after {
+    back = Leg { ..@route.legs[at], to: @point(at) }
+    found = follow_legs(level, @to_end[at + 1], @point(at + 1), [back])
+    has_lost = replace_list(edit @to_end[at], found)
+    if at <= before and not has_lost { break }
+  }
+}
+
+// Returns whether a triangle was lost.
+fn replace_list(edit triangles: List<Size>, take found: List<Size>) -> Bool {
+  is_plainly_kept = triangles.is_empty() or found == triangles  // This saves making the sets.
+  has_lost = not is_plainly_kept and not Set.of(found).has_all(Set.of(triangles))
+  triangles = found
+  has_lost
+}
