@@ -12,9 +12,6 @@ spec fn are_pauses_of(legs: [Leg], positions: [Size]) -> Bool {
 proof fn holds_for_start(level: Level, legs: [Leg], count: Int) {
   require 0 <= count <= legs.size
   claim if never_climbs_back(level, legs) { never_climbs_back(level, legs[..count]) }
-
-  prove legs == legs[..count] + legs[count..]
-  prove pauses_in(legs) == pauses_in(legs[..count]) + pauses_in(legs[count..])
 }
 
 // One more leg only has to be compared with the latest pause.
@@ -24,13 +21,9 @@ proof fn next_leg_decides(level: Level, legs: [Leg], pauses: [Size], next: Leg) 
     == not (pauses.last() is some(at) and climbs_back(level, legs[at], next))
 
   if pauses.last() is some(at) {
-    prove every leg in legs[at + 1..] { leg.move == :walk }
     prove pauses_in(legs[at + 1..]).size == 0
     prove legs == legs[..at] + [legs[at]] + legs[at + 1..]
-    prove pauses_in(legs) == pauses_in(legs[..at]) + [legs[at]]
   } else {
     prove pauses_in(legs).size == 0
   }
-
-  prove pauses_in(legs + [next]) == pauses_in(legs) + pauses_in([next])
 }

@@ -219,7 +219,6 @@ pub proof fn climb_is_left_out(
     prove gets_through(level, route, up)
     start_is_reached_alike(level, route, shorter, up)
     (from, walk) = (position_before(shorter, up - 1), shorter.legs[up - 1])
-    prove level.blueprint.is_clear(walk.to)
     prove every before in 0..level.triangles.size {
       every after in 0..level.triangles.size {
         every other in 0..level.triangles.size {
@@ -240,7 +239,6 @@ proof fn walk_ends_on_any(level: Level, before: Int, from: Point, leg: Leg, firs
   claim can_move(level, before, from, leg, last)
 
   under_is_held(level.blueprint, level.triangles, first, leg.to)
-  under_is_held(level.blueprint, level.triangles, last, leg.to)
   prove level.blueprint.links_at(leg.to, first, last)
   prove every chain: Chain {
     if chain.links(level.blueprint, leg.to, first, last) {
@@ -275,7 +273,6 @@ proof fn chain_ends_walk(
 
   here = Footing { triangle: chain.triangles[steps], along: line_end }
   under_is_held(level.blueprint, level.triangles, here.triangle, line.to)
-  ends_of_line(level.triangles[here.triangle], line.from, line.to, line_end)
   if steps > 0 {
     chain_ends_walk(level, line, start, chain, first, last, steps - 1)
     previous = Footing { triangle: chain.triangles[steps - 1], along: line_end }
