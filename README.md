@@ -77,7 +77,7 @@ Rounding comes last, and applies to whichever path is printed. No waypoint is ad
 every other field describes the paths before rounding.
 
 **Some waypoints keep their digits,** because the game follows the numbers as they're printed:
-- A trip's two ends, and a ladder's.
+- A trip's two ends, and those of any ladder that it climbs.
 - Any whose rounding would take the path off the floor, through a wall or out of a doorway.
 - Any whose rounding would make the path longer than `old_length`. That can be many of them if
   the path is the old one, or barely shorter.
@@ -85,9 +85,9 @@ every other field describes the paths before rounding.
   that the trip gets with `--places` alone.
 
 On hilly grids, two places made the output 15% smaller, or 11 to 14% with `--direct`. One place
-saved up to 24%, but 5% of the waypoints kept their digits, or over 20% with `--direct`. The option's
-time grows roughly in step with the path. It added up to a second to hard paths of 100,000 to
-200,000 waypoints, and too little to measure to a random trip on a million triangles.
+saved up to 24%, but 5% of the waypoints kept their digits, or over 20% with `--direct`. The time
+that it takes grows roughly in step with the path. It added up to a second to hard paths of 100,000
+to 200,000 waypoints, and too little to measure to a random trip on a million triangles.
 
 ## Input
 [demo/house.json](demo/house.json) is a level, and [demo/trips.json](demo/trips.json) a list of
