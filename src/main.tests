@@ -1035,3 +1035,90 @@ test "along a hall to a mound, all is rounded but the trip's ends and two waypoi
       + `{"at":[1.5,1.125,1.5]},{"at":[2,0.875,0.5]}]}`,
   ])
 }
+
+// An L-shaped hall whose inner corner is at this x and y, with a ramp that starts at y = `foot`.
+fn hall_to_a_ramp(corner: Str, foot: Str) -> Text {
+  "\{\"vertices\":[[0,0,0],[6,0,0],[6,{corner},0],[{corner},{corner},0],[0,{corner},0],"
+    + "[0,{foot},0],[{corner},{foot},0],[0,7,1],[{corner},7,1]],"
+    + `"triangles":[[0,1,3],[1,2,3],[0,3,4],[4,3,6],[4,6,5],[5,6,8],[5,8,7]]}`
+}
+
+const to_the_ramp = `{"name":"to the ramp","from":[5,1,0],"to":[1,5,0]}`
+
+test "a waypoint may be rounded onto the trip's end, and the next trip gets its line too"
+    with scenarios {
+  (next_trip, exit_code, next_line) = each(
+    (
+      `{"name":"along the hall","from":[5,1,0],"to":[1,1,0]}`,
+      u8(0),
+      `{"trip":"along the hall","path":"new","old_length":4.0006,"new_length":4,`
+        + `"floor_check":{"old":"passed","new":"passed"},`
+        + `"waypoints":[{"at":[5,1,0]},{"at":[1,1,0]}]}`,
+    ),
+    (
+      `{"name":"into the wall","from":[5,1,0],"to":[5,5,0]}`,
+      u8(1),
+      `{"trip":"into the wall","path":"none","reason":"end_off_floor","waypoints":[]}`,
+    ),
+  )
+
+  trips = "[{to_the_ramp},{next_trip}]"
+  expect_lines("--places 1", hall_to_a_ramp("2.06", "4.97"), trips, exit_code, [
+    `{"trip":"to the ramp","path":"new","old_length":7.9529,"new_length":6.2505,`
+      + `"floor_check":{"old":"passed","new":"passed"},"waypoints":[{"at":[5,1,0]},`
+      + `{"at":[2.06,2.06,0]},{"at":[1,5,0]},{"at":[1,5,0]}]}`,
+    next_line,
+  ])
+}
+
+test "a trip onto a ramp gets its line with --direct and --places" with scenarios {
+  expect_lines("--direct --places 1", hall_to_a_ramp("2.06", "4.97"), "[{to_the_ramp}]", 0, [
+    `{"trip":"to the ramp","path":"direct","old_length":7.9529,"new_length":6.2505,`
+      + `"direct_length":6.2505,"floor_check":{"old":"passed","new":"passed","direct":"passed"},`
+      + `"waypoints":[{"at":[5,1,0]},{"at":[2.06,2.06,0]},{"at":[1,5,0]}]}`,
+  ])
+}
+
+test "a waypoint may be rounded onto the trip's end at two places" with scenarios {
+  expect_lines("--places 2", hall_to_a_ramp("2.006", "4.997"), "[{to_the_ramp}]", 0, [
+    `{"trip":"to the ramp","path":"new","old_length":7.9952,"new_length":6.317,`
+      + `"floor_check":{"old":"passed","new":"passed"},"waypoints":[{"at":[5,1,0]},`
+      + `{"at":[2.006,2.006,0]},{"at":[1,5,0]},{"at":[1,5,0]}]}`,
+  ])
+}
+
+test "two waypoints may both be rounded onto the trip's end" with scenarios {
+  level = `{"vertices":[[0,0,0],[6,0,0],[6,2.06,0],[2.06,2.06,0],[0,2.06,0],[0,4.96,0],`
+    + `[2.06,4.96,0],[0,4.98,0.01],[2.06,4.98,0.01],[0,7,0.01],[2.06,7,0.01]],`
+    + `"triangles":[[0,1,3],[1,2,3],[0,3,4],[4,3,6],[4,6,5],[5,6,8],[5,8,7],[7,8,10],[7,10,9]]}`
+
+  expect_lines("--places 1", level, "[{to_the_ramp}]", 0, [
+    `{"trip":"to the ramp","path":"new","old_length":7.9602,"new_length":6.255,`
+      + `"floor_check":{"old":"passed","new":"passed"},"waypoints":[{"at":[5,1,0]},`
+      + `{"at":[2.06,2.06,0]},{"at":[1,5,0]},{"at":[1,5,0]},{"at":[1,5,0]}]}`,
+  ])
+}
+
+test "a waypoint may be rounded onto the trip's start" with scenarios {
+  trips = `[{"name":"back","from":[1,5,0],"to":[5,1,0]}]`
+
+  expect_lines("--places 1", hall_to_a_ramp("2.06", "4.97"), trips, 0, [
+    `{"trip":"back","path":"new","old_length":7.9529,"new_length":6.2505,`
+      + `"floor_check":{"old":"passed","new":"passed"},"waypoints":[{"at":[1,5,0]},`
+      + `{"at":[1,5,0]},{"at":[2.06,2.06,0]},{"at":[5,1,0]}]}`,
+  ])
+}
+
+test "a waypoint may be rounded onto a ladder's end" with scenarios {
+  level = `{"vertices":[[0,0,0],[6,0,0],[6,2.06,0],[2.06,2.06,0],[0,2.06,0],[0,4.97,0],`
+    + `[2.06,4.97,0],[0,7,1],[2.06,7,1],[0,4,3],[3,4,3],[0,8,3]],`
+    + `"triangles":[[0,1,3],[1,2,3],[0,3,4],[4,3,6],[4,6,5],[5,6,8],[5,8,7],[9,10,11]],`
+    + `"ladders":[{"name":"loft","bottom":[1,5,0],"top":[1,5,3]}]}`
+
+  expect_lines("--places 1", level, `[{"name":"to the loft","from":[5,1,0],"to":[1,6,3]}]`, 0, [
+    `{"trip":"to the loft","path":"new","old_length":11.9529,"new_length":10.2505,`
+      + `"floor_check":{"old":"passed","new":"passed"},"waypoints":[{"at":[5,1,0]},`
+      + `{"at":[2.06,2.06,0]},{"at":[1,5,0]},{"at":[1,5,0]},{"at":[1,5,3],"ladder":"loft"},`
+      + `{"at":[1,6,3]}]}`,
+  ])
+}
