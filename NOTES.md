@@ -31,6 +31,8 @@
 13. No path climbs a ladder only to come straight back, by that ladder or a copy of it, and no trip
     loses its path because of that.
 14. A level in which two triangles have the same three points is always refused.
+15. `--places` never costs a trip its line. A run prints as many lines, and has the same exit code,
+    with the option as without it.
 
 ## Other rules
 - The module in oldnav/ stands as the old module.

@@ -14,8 +14,17 @@ pub type Draft {
   from_start: List<List<Size>>,  // A character can get to these from the route's start.
   to_end: List<List<Size>>,      // From these, it can get to the route's end.
 }
+  claim @from_start.size == @route.legs.size + 1 and @to_end.size == @route.legs.size + 1
+
+// Its lists only name this level's triangles.
+pub spec fn Draft.is_for(self, level: Level) -> Bool {
+  (every list in @from_start { level.has_all(list) })
+    and every list in @to_end { level.has_all(list) }
+}
 
 pub fn Draft.new(level: Level, route: Route) -> Draft {
+  claim result.route == route and result.is_for(level)
+
   last = route.legs.size
   unknown = List.filled(last + 1, List<Size>())
   var draft = Draft { route, from_start: unknown, to_end: unknown }
@@ -26,12 +35,17 @@ pub fn Draft.new(level: Level, route: Route) -> Draft {
 }
 
 pub fn Draft.point(self, waypoint: Size) -> Point {
+  proved require waypoint <= @route.legs.size
+
   if waypoint == 0 { @route.start } else { @route.legs[waypoint - 1].to }
 }
 
 // Moves the waypoints between `before` and `after` to one point, and returns true, if the route is
 // then known to be walkable.
 pub fn Draft.try_move(edit self, level: Level, before: Size, after: Size, to: Point) -> Bool {
+  proved require @is_for(level) and before < after <= @route.legs.size
+  claim @is_for(level) and @route.legs.size == old @route.legs.size
+
   moved = @route.legs[before..after - 1].map(leg => Leg { ..leg, to })
   landed = follow_legs(level, @from_start[before], @point(before), moved + [@route.legs[after - 1]])
   if not Set.of(landed).has_any(Set.of(@to_end[after])) { return false }
@@ -45,6 +59,9 @@ pub fn Draft.try_move(edit self, level: Level, before: Size, after: Size, to: Po
 // a triangle. One that only gains isn't passed on, or moves that opened and closed another floor by
 // turns would each go along the whole route.
 fn Draft.look_again(edit self, level: Level, before: Size, after: Size) {
+  proved require @is_for(level) and after <= @route.legs.size
+  claim @is_for(level) and @route == old @route
+
   for at in before + 1..@from_start.size {
     found = follow_legs(level, @from_start[at - 1], @point(at - 1), [@route.legs[at - 1]])
     has_lost = replace_list(edit @from_start[at], found)

@@ -42,8 +42,14 @@ pub fn follow_line(level: Level, starts: [Size], line: Line) -> List<Size> {
 
 // The same for any legs in a row, with their doors and ladders.
 pub fn follow_legs(level: Level, starts: [Size], start: Point, legs: [Leg]) -> List<Size> {
+  proved require level.has_all(starts)
+  claim level.has_all(result)
+
+  prove every triangle in starts { triangle < level.triangles.size }
   var standing = starts.filter(triangle => level.triangles[triangle].holds(start)), from = start
   for leg in legs {
+    invariant all_stand(level, standing, from)
+
     standing = after_leg(level, standing, from, leg)
     from = leg.to
   }
@@ -74,6 +80,7 @@ fn after_leg(level: Level, standing: [Size], from: Point, leg: Leg) -> List<Size
 }
 
 fn after_door(level: Level, standing: [Size], door: Size, doorway: Point) -> List<Size> {
+  proved require level.has_all(standing)
   claim every after: Size {
     result.has(after)
       == (stands(level, after, doorway)
@@ -112,6 +119,7 @@ fn after_walk(level: Level, standing: [Size], line: Line) -> List<Size> {
     reached_is_exact(level, standing, line, reached, after, line_end)
   }
 
+  prove every triangle in reached.keys() { triangle < level.triangles.size }
   reached.keys().filter(triangle => level.triangles[triangle].holds(line.to))
 }
 
@@ -121,6 +129,7 @@ fn after_walk(level: Level, standing: [Size], line: Line) -> List<Size> {
 // only goes forward along the line, so it looks at a triangle again if it finds an earlier way in.
 fn spread(level: Level, standing: [Size], line: Line) -> Map<Size, Span> {
   proved require all_stand(level, standing, line.from)
+  claim every triangle, _ in result { triangle < level.triangles.size }
   claim every triangle, span in result { is_reached(level, standing, line, triangle, span) }
   claim every triangle, span in result { is_followed(level, line, result, triangle, span) }
   claim every triangle in standing { is_entered_by(result, triangle, line_start) }
@@ -131,6 +140,7 @@ fn spread(level: Level, standing: [Size], line: Line) -> Map<Size, Span> {
     invariant every number, _ in reached { standing.has(number) }
     invariant every done in 0..i { is_entered_by(reached, standing[done], line_start) }
 
+    proof ends_of_line(level.triangles[triangle], line.from, line.to, line_start)
     span = span_on(level.triangles[triangle], line.from, line.to) else panic("it starts there")
     proof start_is_reached(level, standing, line, triangle, span)
     reached[triangle] = span
@@ -140,6 +150,8 @@ fn spread(level: Level, standing: [Size], line: Line) -> Map<Size, Span> {
   while pending.pop() is some(triangle) {
     invariant every number, known in reached { is_reached(level, standing, line, number, known) }
     invariant every number in standing { is_entered_by(reached, number, line_start) }
+    invariant every number, _ in reached { number < level.triangles.size }
+    invariant every number in pending { reached.has(number) }
 
     // A triangle's neighbors have all been tried, unless it's waiting for that.
     invariant every number, known in reached {
@@ -152,6 +164,8 @@ fn spread(level: Level, standing: [Size], line: Line) -> Map<Size, Span> {
     for i, exit in level.exits[triangle] {
       invariant every number, known in reached { is_reached(level, standing, line, number, known) }
       invariant only_grew(before, reached)
+      invariant every number, _ in reached { number < level.triangles.size }
+      invariant every number in pending { reached.has(number) }
       invariant every number in waiting { pending.has(number) }
       invariant every number, known in reached {
         pending.has(number) or before.get(number) == known

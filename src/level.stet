@@ -206,6 +206,11 @@ pub type Level {
   // A ladder's end is on one floor, and on one side of each wall and door.
   claim every ladder in @blueprint.ladders { ladder.is_clear(@blueprint) }
 
+// Each of these is the number of a triangle.
+pub spec fn Level.has_all(self, triangles: [Size]) -> Bool {
+  every number in triangles { number < @triangles.size }
+}
+
 pub spec fn is_between(
   blueprint: Blueprint,
   triangles: [Triangle],

@@ -814,7 +814,35 @@ test "--places rounds all that the rules allow, and changes nothing else" (
   places: FewerPlaces,
 ) with scenarios {
   World { level, trips } = World(seed, terrain, layout)
-  blueprint = level.blueprint
+  expect_rounded_runs(level.blueprint, trips, places)
+}
+
+// A world's trips and ladders often end on an edge. Once they're rounded, they end just beside one,
+// where another waypoint can be rounded onto them.
+test "--places costs no trip its line, though trips and ladders end on round numbers" (
+  seed: u32,
+  layout: Layout,
+  places: FewerPlaces,
+) with scenarios {
+  World { level, trips } = World(seed, :hilly, layout)
+  ladders = level.blueprint.ladders.map(ladder => Ladder {
+    ..ladder,
+    bottom: nearest_if_clear(level, ladder.bottom, places),
+    top: nearest_if_clear(level, ladder.top, places),
+  })
+
+  rounded = trips.map(((from, to)) => (nearest(from, places), nearest(to, places)))
+  expect_rounded_runs(Blueprint { ..level.blueprint, ladders }, rounded, places)
+}
+
+fn nearest_if_clear(level: Level, end: Point, places: Int) -> Point {
+  rounded = nearest(end, places)
+  is_on_floor = not level.triangles_under(rounded).is_empty()
+  if is_on_floor and floor_model.is_clear(level.blueprint, rounded) { rounded } else { end }
+}
+
+// Compares the runs with --places and without, and then does the same with --direct.
+fn expect_rounded_runs(blueprint: Blueprint, trips: [(Point, Point)], places: FewerPlaces) {
   with_tool(() => {
     write_file("world", level_file(blueprint))
     var usual_lengths = Map<Size, Int>()

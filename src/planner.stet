@@ -35,6 +35,7 @@ pub spec fn Outcome.is_sound(self, level: Level) -> Bool {
 
 // The same outcome, with another route in place of the one that the character is to take.
 pub fn Outcome.with_route(self, route: Route) -> Outcome {
+  proved require self is :compared(_, _)
   claim result.route() == route
 
   // The choice, its reason, the lengths and the verdicts all stay.

@@ -6,7 +6,7 @@ import ./geometry { Coordinate, Point, distance }
 import ./level { Level }
 import ./planner { Outcome }
 import ./route { Leg, Route }
-import ./walkable { is_walkable }
+import ./walkable { is_walkable, walkable_stays_on_floor }
 
 // A unit is the fourth decimal place of a meter.
 pub const all_places = 4
@@ -55,6 +55,11 @@ spec fn is_harmless(level: Level, route: Route, exact: Route, max_length: Int) -
 
 // Rounds the path that the character is to take. It has been chosen and measured already.
 pub fn round_path(level: Level, take outcome: Outcome, places: Places) -> Outcome {
+  proved require outcome.is_sound(level)
+
+  // Rule 15. Rounding doesn't stop the run. `length` only panics for a route of billions of legs.
+  claim never panics except [Route.length]
+
   // Rule 11. Only the waypoints of that path change, and with four places nothing does.
   claim if places == 4 or (old outcome).route() is none { result == old outcome }
   claim if (old outcome).route() is some(exact) {
@@ -111,6 +116,7 @@ fn round_point(exact: Point, places: Places) -> Point {
 
 // `which` says for each leg whether to round its end.
 fn round_some(exact: Route, places: Places, which: [Bool]) -> Route {
+  proved require which.size == exact.legs.size
   claim is_rounding_of(result, exact, places)
 
   legs = List.filled_by(exact.legs.size, i => {
@@ -123,6 +129,10 @@ fn round_some(exact: Route, places: Places, which: [Bool]) -> Route {
 
 // Says for each leg whether its end may move at all. The ends of the trip and of a ladder may not.
 fn movable(level: Level, route: Route) -> List<Bool> {
+  proved require is_walkable(level, route)
+  claim result.size == route.legs.size
+
+  proof walkable_stays_on_floor(level, route)
   var fixed = Set.of([route.start, route.end()])
   for leg in route.legs {
     if leg.move is :ladder(number) {
@@ -137,8 +147,9 @@ fn can_replace(level: Level, route: Route, exact: Route, max_length: Int) -> Boo
   route.end() == exact.end() and route.length() <= max_length and floor_check.passes(level, route)
 }
 
-// The exact route has to be walkable, and no longer than `max_length`.
+// The exact route has to be no longer than `max_length`.
 fn round_route(level: Level, exact: Route, places: Places, max_length: Int) -> Route {
+  proved require is_walkable(level, exact)
   claim is_rounding_of(result, exact, places)
   claim result == exact or is_harmless(level, result, exact, max_length)
 
@@ -150,6 +161,8 @@ fn round_route(level: Level, exact: Route, places: Places, max_length: Int) -> R
   // A pass can open a way over another floor, or the other side of a wall, that only the next sees.
   var which = List.filled(exact.legs.size, false), route = exact
   loop {
+    invariant which.size == exact.legs.size and is_rounding_of(route, exact, places)
+
     more = roundable(level, route, places, may_move, max_length)
     if more.is_empty() { break }
     for leg in more { which[leg] = true }
@@ -164,8 +177,13 @@ fn round_route(level: Level, exact: Route, places: Places, max_length: Int) -> R
 // side, and they have to move together.
 data Halt { before: Size, after: Size, rounded: Point }
 
+// The route has a waypoint on each side of the halt.
+spec fn Halt.is_inside(self, route: Route) -> Bool { @before < @after <= route.legs.size }
+
 // How much longer rounding would make the route. It's none if the halt is rounded already.
 fn Halt.cost(self, draft: Draft) -> F64? {
+  proved require @is_inside(draft.route)
+
   (from, exact, to) = (draft.point(@before), draft.point(@before + 1), draft.point(@after))
   if exact == @rounded { return none }
   (distance(from, @rounded) + distance(@rounded, to))
@@ -173,6 +191,9 @@ fn Halt.cost(self, draft: Draft) -> F64? {
 }
 
 fn movable_halts(route: Route, places: Places, may_move: [Bool]) -> List<Halt> {
+  proved require may_move.size == route.legs.size
+  claim every halt in result { halt.is_inside(route) }
+
   var halts = List<Halt>(), before = 0
   for legs in route.legs.chunks_by(leg => leg.to) {
     if may_move[before] {
@@ -198,14 +219,23 @@ fn roundable(
   may_move: [Bool],
   max_length: Int,
 ) -> List<Size> {
+  proved require may_move.size == route.legs.size
+  claim every leg in result { leg < route.legs.size }
+
   halts = movable_halts(route, places, may_move)
   var draft = Draft(level, route), moved = List<Size>()
   var spare = F64(max_length) + 0.5 - route.exact_length(), queue = Heap<(F64, Size)>()
   for i, halt in halts {
+    invariant every entry in queue.items() { entry.1 < halts.size }
+
     if halt.cost(draft) is some(cost) { queue.push((cost, i), (a, b) => a < b) }
   }
 
   while queue.pop((a, b) => a < b) is some((cost, i)) and cost < spare {
+    invariant draft.is_for(level) and draft.route.legs.size == route.legs.size
+    invariant every entry in queue.items() { entry.1 < halts.size }
+    invariant every leg in moved { leg < route.legs.size }
+
     halt = halts[i]
     if halt.cost(draft) != cost { continue }  // It has been rounded, or queued again.
     if not draft.try_move(level, halt.before, halt.after, halt.rounded) { continue }

@@ -48,12 +48,18 @@ pub spec fn TriangleIndex.finds(self, number: Int, point: Point) -> Bool {
   any leaf in 0..@nodes.size { is_way_to(@nodes, 0, leaf, number, point) }
 }
 
+pub spec fn TriangleIndex.lists(self, number: Size) -> Bool {
+  any node in @nodes { node.triangle == number }
+}
+
+// It finds each of these triangles, and lists no other.
 pub spec fn TriangleIndex.covers(self, triangles: [Triangle]) -> Bool {
-  every number, triangle in triangles {
-    every point: Point {
-      if triangle.holds(point) { @finds(number, point) }
+  (every number: Size { number < triangles.size or not @lists(number) })
+    and every number, triangle in triangles {
+      every point: Point {
+        if triangle.holds(point) { @finds(number, point) }
+      }
     }
-  }
 }
 
 pub fn TriangleIndex.new(triangles: [Triangle]) -> TriangleIndex {
@@ -81,6 +87,11 @@ fn TriangleIndex.add_tree(edit self, edit leaves: [(Int, Bounds)]) {
   claim every i, node in old @nodes { @nodes[i] == node }
   claim every i in old @nodes.size..@nodes.size { @nodes[i].end <= @nodes.size }
   claim every (number, leaf) in old leaves { has_leaf(@nodes, old @nodes.size, number, leaf) }
+  claim every i in old @nodes.size..@nodes.size {
+    if @nodes[i].triangle is some(own) {
+      any (number, _) in old leaves { number == own }
+    }
+  }
 
   var bounds = leaves[0].1
   for i, (_, leaf) in leaves {
@@ -117,8 +128,12 @@ pub fn TriangleIndex.near(self, point: Point) -> List<Size> {
     if @finds(number, point) { result.has(number) }
   }
 
+  claim every number in result { @lists(number) }
+
   var found = List<Size>(), at = 0
   while @nodes.get(at) is some(node) {
+    invariant every number in found { @lists(number) }
+
     // No leaf that the point leads to has been skipped.
     invariant every leaf in 0..min(at, @nodes.size) {
       if @nodes[leaf].triangle is some(number) and is_way_to(@nodes, 0, leaf, number, point) {
