@@ -190,18 +190,22 @@ fn Halt.cost(self, draft: Draft) -> F64? {
     - (distance(from, exact) + distance(exact, to))
 }
 
+// A halt ends where the route goes on. So the waypoints at the route's end are never one, even if
+// an earlier pass rounded some of them onto it.
 fn movable_halts(route: Route, places: Places, may_move: [Bool]) -> List<Halt> {
   proved require may_move.size == route.legs.size
   claim every halt in result { halt.is_inside(route) }
 
   var halts = List<Halt>(), before = 0
-  for legs in route.legs.chunks_by(leg => leg.to) {
+  for next in 1..route.legs.size {
+    point = route.legs[before].to
+    if route.legs[next].to == point { continue }
+
     if may_move[before] {
-      rounded = round_point(legs[0].to, places)
-      halts.push(Halt { before, after: before + legs.size + 1, rounded })
+      halts.push(Halt { before, after: next + 1, rounded: round_point(point, places) })
     }
 
-    before += legs.size
+    before = next
   }
 
   halts
