@@ -73,8 +73,9 @@ goes away from zero. With 4, the output is the same as without the option.
      "floor_check":{"old":"passed","new":"passed"},
      "waypoints":[{"at":[11,5,0]},{"at":[6,6,0]},{"at":[5.43,10,2]},{"at":[5,13,2]}]}
 
-Rounding comes last, and applies to whichever path is printed. No waypoint is added or dropped, and
-every other field describes the paths before rounding.
+Rounding comes last, and applies to whichever path is printed. No waypoint is added or dropped, so
+two in a row can be the same point. Every other field describes the paths before rounding. A run
+prints as many lines, and has the same exit code, as without the option.
 
 **Some waypoints keep their digits,** because the game follows the numbers as they're printed:
 - A trip's two ends, and those of any ladder that it climbs.
@@ -171,6 +172,8 @@ or in a doorway, either side counts. If it's on two floors that overlap, either 
 - `--places` changes nothing but the coordinates of the printed path's waypoints. Each waypoint is
   either left alone or rounded to the nearest, with ties away from zero. With four places, nothing
   changes. That it rounds all the waypoints it can is only tested.
+- Rounding a trip's path never panics, unless the path is too long to measure, which takes billions
+  of waypoints. That rounding comes to an end is only tested.
 - A trip's line has its name, says whether the direct path, the new one, the old one or none was
   chosen, and has that path's waypoints in order, with the names of their doors and ladders. Each
   coordinate is a float within a thousandth of a millimeter of the true one. It has each path's own
@@ -196,7 +199,7 @@ C module answers. All but the last are about the paths before `--places` rounds 
 Rounding can also shorten that other path. So with `--places`, a trip's printed path can be a few
 centimeters longer with `--direct` than without it.
 
-The proofs are about runs that finish, and don't rule out a panic or a slow run.
+The proofs are about runs that finish, and don't rule out a slow run, or a panic outside rounding.
 
 ## What's only tested
 - The C module is given the level, and finds the shortest way by midpoints whenever there is a way.
@@ -225,4 +228,4 @@ coordinates out to both limits. They're run from their files to the printed line
 slow model that shares none of the program's geometry. Other random trips pass within 0.2 mm of a
 corner, on bumpy floors at any angle. Direct paths are tried on all of these, and on wide floors
 with few walls. Their shape is compared with a slow model of a string, which shares the funnel with
-the program.
+the program. `--places` is also tried on hills where trips and ladders end on round numbers.
