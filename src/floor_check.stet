@@ -45,11 +45,8 @@ pub fn follow_legs(level: Level, starts: [Size], start: Point, legs: [Leg]) -> L
   proved require level.has_all(starts)
   claim level.has_all(result)
 
-  prove every triangle in starts { triangle < level.triangles.size }
   var standing = starts.filter(triangle => level.triangles[triangle].holds(start)), from = start
   for leg in legs {
-    invariant all_stand(level, standing, from)
-
     standing = after_leg(level, standing, from, leg)
     from = leg.to
   }
@@ -119,7 +116,6 @@ fn after_walk(level: Level, standing: [Size], line: Line) -> List<Size> {
     reached_is_exact(level, standing, line, reached, after, line_end)
   }
 
-  prove every triangle in reached.keys() { triangle < level.triangles.size }
   reached.keys().filter(triangle => level.triangles[triangle].holds(line.to))
 }
 

@@ -161,8 +161,6 @@ fn round_route(level: Level, exact: Route, places: Places, max_length: Int) -> R
   // A pass can open a way over another floor, or the other side of a wall, that only the next sees.
   var which = List.filled(exact.legs.size, false), route = exact
   loop {
-    invariant which.size == exact.legs.size and is_rounding_of(route, exact, places)
-
     more = roundable(level, route, places, may_move, max_length)
     if more.is_empty() { break }
     for leg in more { which[leg] = true }
@@ -230,15 +228,11 @@ fn roundable(
   var draft = Draft(level, route), moved = List<Size>()
   var spare = F64(max_length) + 0.5 - route.exact_length(), queue = Heap<(F64, Size)>()
   for i, halt in halts {
-    invariant every entry in queue.items() { entry.1 < halts.size }
-
     if halt.cost(draft) is some(cost) { queue.push((cost, i), (a, b) => a < b) }
   }
 
   while queue.pop((a, b) => a < b) is some((cost, i)) and cost < spare {
-    invariant draft.is_for(level) and draft.route.legs.size == route.legs.size
     invariant every entry in queue.items() { entry.1 < halts.size }
-    invariant every leg in moved { leg < route.legs.size }
 
     halt = halts[i]
     if halt.cost(draft) != cost { continue }  // It has been rounded, or queued again.

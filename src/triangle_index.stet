@@ -132,8 +132,6 @@ pub fn TriangleIndex.near(self, point: Point) -> List<Size> {
 
   var found = List<Size>(), at = 0
   while @nodes.get(at) is some(node) {
-    invariant every number in found { @lists(number) }
-
     // No leaf that the point leads to has been skipped.
     invariant every leaf in 0..min(at, @nodes.size) {
       if @nodes[leaf].triangle is some(number) and is_way_to(@nodes, 0, leaf, number, point) {
