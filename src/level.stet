@@ -189,7 +189,7 @@ pub type Level {
   claim @triangles.size == @blueprint.triangles.size
   claim every number, triangle in @triangles { @blueprint.draws(number, triangle) }
 
-  // Rule 14. No triangle is drawn twice.
+  // Rule 8. No triangle is drawn twice.
   claim @blueprint.has_no_copies_before(@triangles.size)
 
   // The exits are exactly the ways that the designer drew, each with its own door.

@@ -64,7 +64,7 @@ pub fn plan(level: Level, edit finder: Finder, trip: Trip, wants_direct: Bool) -
     is_safe(level, trip, route) and never_leaves_floor(level, route)
   }
 
-  // Rule 13. No path climbs a ladder only to come straight back.
+  // Rule 3. No path climbs a ladder only to come straight back.
   claim if result.route() is some(route) { never_climbs_back(level, route.legs) }
 
   claim result.is_sound(level)  // Rounding starts from this.

@@ -13,7 +13,7 @@ part proofs/round_trips
 spec fn doors_in(legs: [Leg]) -> [Leg] { legs.filter(leg => leg.move is :door(_)) }
 
 pub fn without_round_trips(level: Level, found: Corridor) -> Corridor {
-  // Rule 13. No such climb is left, and no trip loses its path.
+  // Rule 3. No such climb is left, and no trip loses its path.
   claim never_climbs_back(level, result.old_route().legs)
   claim if is_walkable(level, found.old_route()) {
     is_walkable(level, result.old_route())

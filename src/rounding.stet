@@ -46,7 +46,7 @@ spec fn is_rounding_of(route: Route, exact: Route, places: Places) -> Bool {
   }
 }
 
-// Rule 12. The route can stand in for the exact one.
+// Rule 11. The route can stand in for the exact one.
 spec fn is_harmless(level: Level, route: Route, exact: Route, max_length: Int) -> Bool {
   route.runs_between(exact.start, exact.end())
     and is_walkable(level, route)
@@ -57,7 +57,7 @@ spec fn is_harmless(level: Level, route: Route, exact: Route, max_length: Int) -
 pub fn round_path(level: Level, take outcome: Outcome, places: Places) -> Outcome {
   proved require outcome.is_sound(level)
 
-  // Rule 15. Rounding doesn't stop the run. `length` only panics for a route of billions of legs.
+  // Rule 11. Rounding doesn't stop the run. `length` only panics for a route of billions of legs.
   claim never panics except [Route.length]
 
   // Rule 11. Only the waypoints of that path change, and with four places nothing does.
@@ -68,7 +68,7 @@ pub fn round_path(level: Level, take outcome: Outcome, places: Places) -> Outcom
       and is_rounding_of(route, exact, places)
   }
 
-  // Rule 12. It keeps its ends, stays walkable, and is no longer than the old path.
+  // Rule 11. It keeps its ends, stays walkable, and is no longer than the old path.
   claim if (old outcome).route() is some(exact) {
     result.route() is some(route) and route.runs_between(exact.start, exact.end())
   }

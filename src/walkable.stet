@@ -71,7 +71,7 @@ pub spec fn climbs_back(level: Level, first: Leg, second: Leg) -> Bool {
     and is_climb(level, down, first.to, second.to)
 }
 
-// Rule 13. However the character walks between two pauses, the second doesn't undo the first.
+// Rule 3. However the character walks between two pauses, the second doesn't undo the first.
 pub spec fn never_climbs_back(level: Level, legs: [Leg]) -> Bool {
   pauses = pauses_in(legs)
   every i in 1..pauses.size { not climbs_back(level, pauses[i - 1], pauses[i]) }
