@@ -19,7 +19,7 @@ test "a new path that's shorter, or as long, is used" {
   expect choice.route == new_route and choice.rejection is none
 }
 
-test "any other gives way to the old one, and says why" {
+test "a new path that's longer or unsafe gives way to the old one, and says why" {
   (new_route, rejection): (Route?, Rejection) = each(
     (by_way_of(0.499), :longer),
     (by_way_of(1.001), :off_floor),

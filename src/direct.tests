@@ -2,19 +2,14 @@ import random
 import ./floor_model
 import ./geometry { leftness }
 import ./level { Blueprint, Door }
-import ./old_module { Corridor, finder_for, spot }
-import ./round_trips { without_round_trips }
+import ./old_module { Corridor }
+import ./old_paths { corridor_for, step }
 import ./route { Leg, Route }
 import ./samples {
   Layout, Terrain, World, at, bumpy_yard, grazing_trip, grid, meter, plaza, point_in, walk,
 }
 import ./straighten { straighten }
 import ./string_model { StringModel }
-
-fn corridor_for(level: Level, from: Point, to: Point) -> Corridor? {
-  var finder = finder_for(level)
-  without_round_trips(level, try finder.find(spot(level, from), spot(level, to)))
-}
 
 fn direct_route(blueprint: Blueprint, from: Point, to: Point) -> Route? {
   level = Level.build(blueprint)
@@ -53,14 +48,14 @@ test "a door is used in the old path's direction, even if that's the long way" {
   gate = Door { name: "gate", posts: [4, 7] }
   level = Level.build(Blueprint { ..grid(["..", "..", ".."]), doors: [gate] })
   steps = [(5, 1.5), (8, 2.0), (11, 2.5), (10, 2.5), (7, 1.5)].map(
-    ((triangle, y)) => old_module.Step { leg: Leg { to: at(1, y), move: :walk }, triangle }
+    ((triangle, y)) => step(at(1, y), triangle)
   )
 
   (door, end) = (Leg { to: at(1, 1.5), move: :door(0) }, Leg { to: at(0.8, 1.2), move: :walk })
   corridor = Corridor {
     start: at(0.5, 1.2),
     first_triangle: 4,
-    steps: steps + [door, end].map(leg => old_module.Step { leg, triangle: 4 }),
+    steps: steps + [door, end].map(leg => step(leg.to, 4, leg.move)),
   }
 
   expect straighten(level, corridor, :direct)?.legs
@@ -109,7 +104,7 @@ fn old_stretches(blueprint: Blueprint, corridor: Corridor) -> List<OldStretch> {
   all + [OldStretch { from, starts, triangles, to, goals: floor_model.triangles_at(blueprint, to) }]
 }
 
-// The ticket's shape: the straight line if it's open, and otherwise the old path pulled tight.
+// The model of rule 10: the straight line if it's open, and otherwise the old path pulled tight.
 fn OldStretch.shape(self, blueprint: Blueprint, model: StringModel) -> List<Point> {
   if floor_model.is_line_open(blueprint, @starts, @from, @to, @goals) {
     [@from, @to]
@@ -190,7 +185,11 @@ test "a direct path has the model's shape, and no waypoint that it could do with
   for (from, to) in trips { check_direct_path(level, model, from, to) }
 }
 
-test "so it does on a wide floor" (seed: u32, terrain: Terrain, hovers: Bool) {
+test "on a wide floor, a direct path has the model's shape and no spare waypoint" (
+  seed: u32,
+  terrain: Terrain,
+  hovers: Bool,
+) {
   var rng = random.new(seed)
   level = plaza(edit rng, terrain)
   model = StringModel(level)
@@ -200,7 +199,7 @@ test "so it does on a wide floor" (seed: u32, terrain: Terrain, hovers: Bool) {
   }
 }
 
-test "so it does however closely it passes a corner" (seed: u32) {
+test "however closely it passes a corner, a direct path has the model's shape" (seed: u32) {
   var rng = random.new(seed)
   level = bumpy_yard(edit rng)
   model = StringModel(level)

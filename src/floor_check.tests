@@ -96,7 +96,7 @@ test "a ladder is only climbed from one end to the other" {
   expect not passes(level, via(at(3, 1), bottom, :ladder(0), top, at(3, 1)))
 }
 
-test "every old path passes" (seed: u32, terrain: Terrain, layout: Layout) {
+test "every old path passes the floor check" (seed: u32, terrain: Terrain, layout: Layout) {
   World { level, trips } = World(seed, terrain, layout)
   var finder = finder_for(level)
   for (from, to) in trips {
@@ -206,7 +206,7 @@ fn wander(
   disputed
 }
 
-test "the check agrees with the model, even where a path touches a wall" (
+test "the floor check agrees with the model, even where a path touches a wall" (
   seed: u32,
   terrain: Terrain,
   layout: Layout,

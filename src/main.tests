@@ -4,7 +4,7 @@ import server/scenarios { CommandResult, run_command, write_file }
 import ./floor_model
 import ./geometry { Point }
 import ./level { Blueprint, Door, Ladder }
-import ./round_trips { without_round_trips }
+import ./old_paths { answer_for, corridor_for }
 import ./route { Leg, Route }
 import ./samples { Layout, Terrain, World, grid }
 import ./straighten { straighten }
@@ -220,7 +220,6 @@ test "from the files to the printed lines, every trip keeps rules 1 to 5" (
     expect lines.size == trips.size and result.stderr == ""
     expect result.exit_code == if lines.any(line => line.path == "none") { 1 } else { 0 }
 
-    var finder = old_module.finder_for(level)
     for i, (from, to) in trips {
       line = lines[i]
       expect line.trip == "{i}" and line.direct_length is none
@@ -229,8 +228,7 @@ test "from the files to the printed lines, every trip keeps rules 1 to 5" (
         continue
       }
 
-      found = finder.find(old_module.spot(level, from), old_module.spot(level, to))
-      corridor = without_round_trips(level, found else panic("there's a way"))
+      corridor = corridor_for(level, from, to) else panic("there's a way")
       old_route = corridor.old_route()
       new_route = straighten(level, corridor) else panic("the corridor is whole")
       route = route_in(blueprint, line.waypoints) else panic("the waypoints make a route")
@@ -269,12 +267,10 @@ test "--direct keeps rule 9, and changes no more of a line than it has to" (
     expect result.exit_code == without.exit_code and result.stderr == ""
     expect result.stdout.lines().size == trips.size
 
-    var finder = old_module.finder_for(level)
     for i, (from, to) in trips {
       line = json.decode_strict<Line>(result.stdout.lines()[i])
       var expected = json.decode_strict<Line>(without.stdout.lines()[i])
-      if finder.find(old_module.spot(level, from), old_module.spot(level, to)) is some(found) {
-        corridor = without_round_trips(level, found)
+      if corridor_for(level, from, to) is some(corridor) {
         route = straighten(level, corridor, :direct) else panic("the corridor is whole")
         expect route.start == from and route.end() == to
         expect pauses(route) == pauses(corridor.old_route())
@@ -750,7 +746,7 @@ test "a direct path is rounded too, and a trip with no path is as before" with s
   ])
 }
 
-// The ticket's rounding, by Stet's own decimals.
+// The model of rule 11's rounding, by Stet's own decimals.
 fn nearest(point: Point, places: Int) -> Point {
   all = [point.x, point.y, point.z].filter_map(units => Meters.units(units).round(places, :half_up))
   Point { x: all[0].units, y: all[1].units, z: all[2].units }
@@ -781,7 +777,7 @@ fn expect_rounded(
   expect route == with_nearest(exact, places, i => route.legs[i] != exact.legs[i])
   expect keeps_rules(blueprint, route, exact, limit)
 
-  // Where the ticket and the rules agree, every waypoint is rounded.
+  // Every waypoint is rounded if that breaks no rule.
   plain = with_nearest(exact, places, _ => true)
   if keeps_rules(blueprint, plain, exact, limit) { expect route == plain }
 
@@ -992,9 +988,8 @@ test "among shelves, the old search often climbs a ladder only to come back" {
   for seed in 0..24 {
     layout = Layout { ..Layout.numbered(seed), has_shelves: true }
     World { level, trips } = World(u32(seed), Terrain.all[seed % 3], layout)
-    var finder = old_module.finder_for(level)
     for (from, to) in trips {
-      found = finder.find(old_module.spot(level, from), old_module.spot(level, to))
+      found = answer_for(level, from, to)
       if found is some(corridor) and comes_back(corridor.old_route()) { count += 1 }
     }
   }

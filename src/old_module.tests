@@ -1,46 +1,54 @@
 import ./geometry { Coordinate, distance }
 import ./level { Blueprint, Door }
+import ./old_paths { step }
 import ./route { Move }
-import ./samples { Layout, Terrain, World }
-
-fn at(x: Coordinate, y: Coordinate, z: Coordinate = 0) -> Point { Point { x, y, z } }
-
-fn step(to: Point, triangle: Size, move: Move = :walk) -> Step {
-  Step { leg: Leg { to, move }, triangle }
-}
+import ./samples { Layout, Terrain, World, at_units }
 
 // Triangles 0 to 3 make a hall, and triangle 4 is a loft above it.
 //   3---4---5
 //   |0\1|2\3|
 //   0---1---2
 fn hall(door_posts: [Size], ladders: [LadderEnds]) -> Finder {
-  ground = [at(0, 0), at(20, 0), at(40, 0), at(0, 20), at(20, 20), at(40, 20)]
-  loft = [at(0, 0, 30), at(40, 0, 30), at(40, 20, 30)]
+  ground = [
+    at_units(0, 0),
+    at_units(20, 0),
+    at_units(40, 0),
+    at_units(0, 20),
+    at_units(20, 20),
+    at_units(40, 20),
+  ]
+  loft = [at_units(0, 0, 30), at_units(40, 0, 30), at_units(40, 20, 30)]
   corners: List<Size> = [0, 1, 3, 1, 4, 3, 1, 2, 4, 2, 5, 4, 6, 7, 8]
   Finder.open(ground[..] + loft[..], corners, door_posts, ladders)
 }
 
-const west = Spot { point: at(2, 2), triangles: [0] }
-const east = Spot { point: at(38, 18), triangles: [3] }
-const upstairs = Spot { point: at(30, 2, 30), triangles: [4] }
+const west = Spot { point: at_units(2, 2), triangles: [0] }
+const east = Spot { point: at_units(38, 18), triangles: [3] }
+const upstairs = Spot { point: at_units(30, 2, 30), triangles: [4] }
 
 test "the path joins the midpoints of the shared edges" {
   var finder = hall([], [])
   expect finder.find(west, east) == Corridor {
     start: west.point,
     first_triangle: 0,
-    steps: [step(at(10, 10), 1), step(at(20, 10), 2), step(at(30, 10), 3), step(east.point, 3)],
+    steps: [
+      step(at_units(10, 10), 1),
+      step(at_units(20, 10), 2),
+      step(at_units(30, 10), 3),
+      step(east.point, 3),
+    ],
   }
 }
 
 test "a trip inside one triangle is one step" {
   var finder = hall([], [])
-  expect finder.find(west, Spot { point: at(4, 6), triangles: [0] })?.steps == [step(at(4, 6), 0)]
+  expect finder.find(west, Spot { point: at_units(4, 6), triangles: [0] })?.steps
+    == [step(at_units(4, 6), 0)]
 }
 
 test "a start on an edge leaves by whichever side is nearer to the goal" {
   var finder = hall([], [])
-  start = Spot { point: at(20, 2), triangles: [1, 2] }
+  start = Spot { point: at_units(20, 2), triangles: [1, 2] }
   expect finder.find(start, east)?.first_triangle == 2
   expect finder.find(start, west)?.first_triangle == 1
 }
@@ -48,11 +56,11 @@ test "a start on an edge leaves by whichever side is nearer to the goal" {
 test "the path pauses in the middle of a door" {
   var finder = hall([0, 3, 4, 1], [])
   corridor = finder.find(west, east) else panic("the hall is connected")
-  expect corridor.steps[1..3] == [step(at(20, 10), 1), step(at(20, 10), 2, :door(1))]
+  expect corridor.steps[1..3] == [step(at_units(20, 10), 1), step(at_units(20, 10), 2, :door(1))]
 }
 
 test "a ladder is climbed both ways, and without it there's no way up" {
-  top = Spot { point: at(38, 16, 30), triangles: [4] }
+  top = Spot { point: at_units(38, 16, 30), triangles: [4] }
   var finder = hall([], [LadderEnds { bottom: east, top }]), bare = hall([], [])
   up = finder.find(west, upstairs) else panic("there's a ladder")
   expect up.steps[3..]
@@ -65,7 +73,7 @@ test "a ladder is climbed both ways, and without it there's no way up" {
 
 // A square room with a door along its diagonal, and a loft that's four meters above it.
 fn split_room(width: Coordinate = 40_000) -> Level {
-  ground = [at(0, 0), at(width, 0), at(width, width), at(0, width)]
+  ground = [at_units(0, 0), at_units(width, 0), at_units(width, width), at_units(0, width)]
   Level.build(Blueprint {
     vertices: ground[..] + ground[..3].map(corner => Point { ..corner, z: 40_000 }),
     triangles: [[0, 1, 2], [0, 2, 3], [4, 5, 6]],
@@ -83,8 +91,8 @@ fn links_between(level: Level, from: Point, to: Point, ladders: [LadderEnds] = [
 
 // By way of the door's middle is just as far, and rounding once made it seem the shorter way.
 test "a walk along a doorway doesn't use the door, even to or from a ladder" {
-  (room, loft) = (split_room(), at(30_000, 10_000, 40_000))
-  doorway = List.filled_by(41, i => at(1000 * i, 1000 * i))
+  (room, loft) = (split_room(), at_units(30_000, 10_000, 40_000))
+  doorway = List.filled_by(41, i => at_units(1000 * i, 1000 * i))
   for first in doorway {
     ladder = LadderEnds { bottom: spot(room, first), top: spot(room, loft) }
     for second in doorway {
@@ -97,13 +105,13 @@ test "a walk along a doorway doesn't use the door, even to or from a ladder" {
 
 // In so wide a doorway, the detour from a millimeter beside it is too small for a float to show.
 test "a walk with only one end in a doorway doesn't use the door" {
-  (width, loft) = (1_000_000_000, at(30_000, 10_000, 40_000))
+  (width, loft) = (1_000_000_000, at_units(30_000, 10_000, 40_000))
   room = split_room(width)
   for i in 0..20 {
-    doorway = at(i * 10_000_010, i * 10_000_010)
+    doorway = at_units(i * 10_000_010, i * 10_000_010)
     ladder = LadderEnds { bottom: spot(room, doorway), top: spot(room, loft) }
     for j in 60..80 {
-      beside = at(j * 10_000_030, j * 10_000_030 + 10)
+      beside = at_units(j * 10_000_030, j * 10_000_030 + 10)
       expect links_between(room, doorway, beside) == []
         and links_between(room, beside, doorway) == []
       expect links_between(room, beside, loft, [ladder]) == [:ladder(0)]
@@ -125,7 +133,7 @@ fn every_hop(level: Level) -> List<Hop> {
   for triangle, exits in level.exits {
     for exit in exits.filter(exit => triangle < exit.to) {
       (a, b) = (level.blueprint.vertices[exit.left], level.blueprint.vertices[exit.right])
-      point = at((a.x + b.x) / 2, (a.y + b.y) / 2, (a.z + b.z) / 2)
+      point = at_units((a.x + b.x) / 2, (a.y + b.y) / 2, (a.z + b.z) / 2)
       middle = Spot { point, triangles: [triangle, exit.to] }
       hops.push(Hop { entry: middle, exit: middle })
     }

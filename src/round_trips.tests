@@ -1,6 +1,7 @@
 import ./level { Blueprint, Door, Ladder }
 import ./old_module { finder_for, spot }
-import ./route { Move, Route }
+import ./old_paths { step }
+import ./route { Route }
 import ./samples { Layout, Terrain, World, at, grid, walk }
 import ./straighten { Style, straighten }
 
@@ -25,10 +26,6 @@ fn yard(doors: [Door] = []) -> Level {
   })
 
   Level.build(blueprint)
-}
-
-fn step(to: Point, triangle: Size, move: Move = :walk) -> Step {
-  Step { leg: Leg { to, move }, triangle }
 }
 
 // It walks from triangle 0 to the foot, takes these steps, and walks on in triangle 4.
@@ -76,7 +73,8 @@ test "the way across may go back over the edge that the old path has just crosse
   expect straighten(yard(), corridor, each(Style.all)) == walk([start, end])
 }
 
-// The ticket's rule, by the points alone. The old module walks on the spot between two ladders.
+// The model of rule 3's old path, by the points alone. The old module walks on the spot between two
+// ladders.
 fn route_of_model(found: Route) -> Route {
   var route = found
   for i in reverse 1..found.legs.size {

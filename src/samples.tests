@@ -18,6 +18,8 @@ fn units(meters: F64) -> Coordinate {
 // The coordinates are in meters.
 pub fn at(x: F64, y: F64, z: F64 = 0) -> Point { Point { x: units(x), y: units(y), z: units(z) } }
 
+pub fn at_units(x: Coordinate, y: Coordinate, z: Coordinate = 0) -> Point { Point { x, y, z } }
+
 pub fn walk(points: [Point]) -> Route {
   Route { start: points[0], legs: points[1..].map(to => Leg { to, move: :walk }) }
 }

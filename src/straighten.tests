@@ -3,14 +3,9 @@ import ./floor_check
 import ./geometry { distance, leftness }
 import ./level { Blueprint, Door, Ladder }
 import ./old_module { finder_for }
-import ./round_trips { without_round_trips }
+import ./old_paths { corridor_for }
 import ./samples {
   Layout, Site, Terrain, World, at, bumpy_yard, grazing_trip, grid, meter, ridge, walk,
-}
-
-fn corridor_for(level: Level, from: Point, to: Point) -> Corridor? {
-  var finder = finder_for(level)
-  without_round_trips(level, try finder.find(spot(level, from), spot(level, to)))
 }
 
 fn straightened(blueprint: Blueprint, from: Point, to: Point) -> Route? {
@@ -64,7 +59,7 @@ test "a corner that's touched is a waypoint, so rounding at a crease can't cut i
   expect straightened(Blueprint { ..flat, vertices }, way[0], way[3]) == walk(way)
 }
 
-test "nor can rounding cut a corner that's missed by a hair" {
+test "a corner that's missed by a hair is a waypoint, so rounding at a crease can't cut it" {
   // The line passes 0.007 mm from the corner at (1, 1), and meets the slope at y = 1.41236...
   flat = grid(["...", "#.."])
   vertices = flat.vertices.map(v => if v.x == 3 * meter { Point { ..v, z: meter } } else { v })

@@ -52,7 +52,7 @@ test "on a wide floor, any corridor tightens to the model's string" (seed: u32, 
   compare_with_model(plaza(edit rng, terrain), edit rng)
 }
 
-test "so it does among many walls, and where floors lie over each other" (
+test "among many walls and overlapping floors, any corridor tightens to the model's string" (
   seed: u32,
   terrain: Terrain,
   layout: Layout,
@@ -61,7 +61,9 @@ test "so it does among many walls, and where floors lie over each other" (
   compare_with_model(World(seed, terrain, layout).level, edit rng)
 }
 
-test "so it does where the floor goes twice around a vertex" (seed: u32) {
+test "on a floor that goes twice around a vertex, any corridor tightens to the model's string" (
+  seed: u32,
+) {
   // Each of the eight quarters has an inner triangle, and two more outside that.
   compass = [(1.0, 0.0), (0.0, 1.0), (-1.0, 0.0), (0.0, -1.0)]
   var blueprint = Blueprint { vertices: [at(0, 0)], triangles: [] }
