@@ -1,6 +1,11 @@
 // These tests run the real main, and the real C module, on a simulated machine.
-import json { Json }
+import json
 import server/scenarios { CommandResult, run_command, write_file }
+import ./command/formats {
+  Meters, PrintedTrip, decoded, exact_length, is_length_of, level_file, pauses, route_in,
+  trips_file,
+}
+import ./command/tool { refusal, trip }
 import ./floor_model
 import ./geometry { Point }
 import ./level { Blueprint, Door, Ladder }
@@ -12,7 +17,7 @@ import ./straighten { straighten }
 const house: [u8] = embed "../demo/house.json"
 
 fn with_tool(scene: fn()) {
-  files: [(Str, [u8]); 5] = [
+  files: [(Str, [u8]); 4] = [
     ("house", house),
     (
       "islands",
@@ -26,13 +31,10 @@ fn with_tool(scene: fn()) {
       "cliff",
       `{"vertices": [[0,0,0], [0,2,0], [-0.001,1,9], [3,1,0], [-3,1,9]], "triangles": [[0,1,3], [0,1,2], [1,2,4]]}`,
     ),
-    ("flawed", `{"vertices": [], "triangles": [[0,1,2]]}`),
   ]
 
   scenarios.run(main, autostart: false, files: files, scene)
 }
-
-fn trip(from: Str, to: Str) -> Text { "\{\"name\": \"t\", \"from\": [{from}], \"to\": [{to}]}" }
 
 fn run_trip(level: Str, from: Str, to: Str) -> CommandResult {
   run_command("{level} -", input: "[{trip(from, to)}]")
@@ -100,106 +102,6 @@ test "a trip with no path says why, and the others still run" with scenarios {
   })
 }
 
-fn refusal(message: Str) -> CommandResult {
-  CommandResult { exit_code: 2, stderr: "straighten: {message}\n" }
-}
-
-test "bad input is refused before anything is printed" with scenarios {
-  with_tool(() => {
-    expect run_command("x -") == refusal(`can't use the level: "x": no such file or folder`)
-    expect run_command("flawed -")
-      == refusal("can't use the level: triangles[0]: there's no vertex 0")
-    expect run_trip("house", "1,1,0", "1.0001,1,0")
-      == refusal(`can't use the trips: "[0].to[0]": must have at most 3 digits after the point`)
-    expect run_trip("house", "1,1,0", "1000001,1,0")
-      == refusal(`can't use the trips: "[0].to[0]": must be -100000 to 100000`)
-    expect run_command("house").exit_code == 2
-    expect run_command("house -", input: "[]") == CommandResult {}
-  })
-}
-
-// The formats, as README.md gives them. A number is written and read by its digits, with no float.
-type Meters = Decimal(4)
-type Position = [Meters; 3]
-
-data Waypoint is Json { at: Position, door: Text?, ladder: Text? }
-
-data Line is Json {
-  trip: Text,
-  path: Text,
-  reason: Text?,
-  old_length: Meters?,
-  new_length: Meters?,
-  direct_length: Meters?,
-  floor_check: Map<Text, Text>?,
-  waypoints: List<Waypoint>,
-}
-
-fn written(point: Point) -> Text {
-  "[{Meters.units(point.x)}, {Meters.units(point.y)}, {Meters.units(point.z)}]"
-}
-
-fn level_file(blueprint: Blueprint) -> Text {
-  vertices = blueprint.vertices.map(written).join(",")
-  doors =
-    blueprint.doors.map(door => "\{\"name\": \"{door.name}\", \"edge\": {json.encode(door.posts)}}")
-  ladders = blueprint.ladders.map(
-    ladder => "\{\"name\": \"{ladder.name}\", \"bottom\": {written(ladder.bottom)}, \"top\": {written(ladder.top)}}"
-  )
-
-  "\{\"vertices\": [{vertices}], \"triangles\": {json.encode(blueprint.triangles)}, "
-    + "\"doors\": [{doors.join(",")}], \"ladders\": [{ladders.join(",")}]}"
-}
-
-fn trips_file(trips: [(Point, Point)]) -> Text {
-  entries = List.filled_by(
-    trips.size,
-    i => "\{\"name\": \"{i}\", \"from\": {written(trips[i].0)}, \"to\": {written(trips[i].1)}}",
-  )
-
-  "[{entries.join(",")}]"
-}
-
-// The route that a game would make of the waypoints. A random world's names are all different.
-fn route_in(blueprint: Blueprint, waypoints: [Waypoint]) -> Route? {
-  var legs = List<Leg>()
-  for Waypoint { at, door, ladder } in waypoints {
-    to = Point { x: at[0].units, y: at[1].units, z: at[2].units }
-    legs.push(match (door, ladder) {
-      (none, none) => Leg { to, move: :walk }
-      (some(name), none) => Leg {
-        to,
-        move: :door(try blueprint.doors.find_where(it => it.name == name)),
-      }
-      (none, some(name)) => Leg {
-        to,
-        move: :ladder(try blueprint.ladders.find_where(it => it.name == name)),
-      }
-      else => return none
-    })
-  }
-
-  if legs.first()?.move != :walk { return none }
-  Route { start: legs[0].to, legs: copy legs[1..] }
-}
-
-// In units, and not rounded.
-fn exact_length(route: Route) -> F64 {
-  var total = 0.0, from = route.start
-  for Leg { to, .. } in route.legs {
-    total += F64(to.x - from.x).hypot(F64(to.y - from.y)).hypot(F64(to.z - from.z))
-    from = to
-  }
-
-  total
-}
-
-fn is_length_of(printed: Meters?, route: Route) -> Bool {
-  printed is some(length) and (F64(length.units) - exact_length(route)).abs() < 0.501
-}
-
-fn pauses(route: Route) -> List<Leg> { route.legs.filter(leg => leg.move != :walk) }
-
 fn is_in_middle_of_its_door(blueprint: Blueprint, pause: Leg) -> Bool {
   :door(number) = pause.move else return true
   [a, b] = blueprint.doors[number].posts.map(post => blueprint.vertices[post]) else return false
@@ -216,7 +118,7 @@ test "from the files to the printed lines, every trip keeps rules 1 to 5" (
   with_tool(() => {
     write_file("world", level_file(blueprint))
     result = run_command("world -", input: trips_file(trips))
-    lines = result.stdout.lines().map(line => json.decode_strict<Line>(line))
+    lines = result.stdout.lines().map(line => decoded(line))
     expect lines.size == trips.size and result.stderr == ""
     expect result.exit_code == if lines.any(line => line.path == "none") { 1 } else { 0 }
 
@@ -268,8 +170,8 @@ test "--direct keeps rule 9, and changes no more of a line than it has to" (
     expect result.stdout.lines().size == trips.size
 
     for i, (from, to) in trips {
-      line = json.decode_strict<Line>(result.stdout.lines()[i])
-      var expected = json.decode_strict<Line>(without.stdout.lines()[i])
+      line = decoded(result.stdout.lines()[i])
+      var expected = decoded(without.stdout.lines()[i])
       if corridor_for(level, from, to) is some(corridor) {
         route = straighten(level, corridor, :direct) else panic("the corridor is whole")
         expect route.start == from and route.end() == to
@@ -285,7 +187,12 @@ test "--direct keeps rule 9, and changes no more of a line than it has to" (
         is_longer = (line.direct_length else panic("it's there")) > (other else panic("it's there"))
         if is_allowed and not is_longer {
           expect route_in(blueprint, line.waypoints) == route
-          expected = Line { ..expected, path: "direct", reason: none, waypoints: line.waypoints }
+          expected = PrintedTrip {
+            ..expected,
+            path: "direct",
+            reason: none,
+            waypoints: line.waypoints,
+          }
         }
       }
 
@@ -297,11 +204,10 @@ test "--direct keeps rule 9, and changes no more of a line than it has to" (
 test "a direct path that rounding pushes off a sheer slope gives way too" with scenarios {
   with_tool(() => {
     without = run_trip("cliff", "1,1.345,0", "-1,1.345,5.895").stdout
-    line =
-      json.decode_strict<Line>(run_trip("--direct cliff", "1,1.345,0", "-1,1.345,5.895").stdout)
+    line = decoded(run_trip("--direct cliff", "1,1.345,0", "-1,1.345,5.895").stdout)
     expect line.path == "old" and line.reason == "off_floor"
     expect line.direct_length == line.new_length and line.floor_check?.get("direct") == "failed"
-    expect line.waypoints == json.decode_strict<Line>(without).waypoints
+    expect line.waypoints == decoded(without).waypoints
   })
 }
 
@@ -472,7 +378,7 @@ test "a trip's path doesn't depend on the trips before it" (seed: u32, layout: L
     write_file("world", level_file(level.blueprint))
     [forward, backward] = [copy trips, trips.reversed()].map(order => {
       lines = run_command("world -", input: trips_file(order)).stdout.lines()
-      lines.map(line => json.decode<Line>(line).waypoints)
+      lines.map(line => decoded(line).waypoints)
     }) else panic("there are two")
 
     expect forward.size == trips.size and forward == backward.reversed()
@@ -765,12 +671,12 @@ fn with_nearest(route: Route, places: Int, is_picked: fn(Size) -> Bool) -> Route
 // Checks the line that was printed with --places against the one without, and returns its route.
 fn expect_rounded(
   blueprint: Blueprint,
-  before: Line,
-  line: Line,
+  before: PrintedTrip,
+  line: PrintedTrip,
   places: Int,
   limit: Int,
 ) -> Route {
-  expect Line { ..line, waypoints: before.waypoints } == before
+  expect PrintedTrip { ..line, waypoints: before.waypoints } == before
   exact = route_in(blueprint, before.waypoints) else panic("the waypoints make a route")
   route = route_in(blueprint, line.waypoints) else panic("the waypoints make a route")
   expect route.legs.size == exact.legs.size
@@ -850,8 +756,8 @@ fn expect_rounded_runs(blueprint: Blueprint, trips: [(Point, Point)], places: Fe
       expect result.exit_code == without.exit_code and result.stderr == ""
       expect result.stdout.lines().size == trips.size
       for i, text in result.stdout.lines() {
-        before = json.decode_strict<Line>(without.stdout.lines()[i])
-        line = json.decode_strict<Line>(text)
+        before = decoded(without.stdout.lines()[i])
+        line = decoded(text)
         if before.path == "none" {
           expect line == before
         } else if before.path == "direct" {
@@ -976,7 +882,7 @@ test "no path climbs a ladder only to come back, and every trip that has a way g
     write_file("world", level_file(blueprint))
     for options in ["", "--direct", "--places 2"] {
       lines = run_command("{options} world -", input: trips_file(trips)).stdout.lines()
-      routes = lines.map(line => route_in(blueprint, json.decode_strict<Line>(line).waypoints))
+      routes = lines.map(line => route_in(blueprint, decoded(line).waypoints))
       expect routes.map(route => route is not none) == has_way
       expect not routes.any(found => found is some(route) and comes_back(route))
     }
@@ -995,52 +901,6 @@ test "among shelves, the old search often climbs a ladder only to come back" {
   }
 
   expect count > 5
-}
-
-fn drawn_twice(first: Int, second: Int) -> CommandResult {
-  refusal(
-    "can't use the level: triangles[{second}]: it has the same three points as triangles[{first}]"
-  )
-}
-
-// A hall with a gate across it, and a copy with no gate at this height.
-fn two_halls(z: Int) -> Text {
-  `{"vertices":[[0,0,0],[3,0,0],[6,0,0],[0,2,0],[3,2,0],[6,2,0],`
-    + "[0,0,{z}],[3,0,{z}],[6,0,{z}],[0,2,{z}],[3,2,{z}],[6,2,{z}]],"
-    + `"triangles":[[0,1,4],[0,4,3],[1,2,5],[1,5,4],[6,7,10],[6,10,9],[7,8,11],[7,11,10]],`
-    + `"doors":[{"name":"gate","edge":[1,4]}]}`
-}
-
-test "a hall that's drawn twice is refused" with scenarios {
-  with_tool(() => {
-    write_file("level", two_halls(0))
-    expect run_trip("level", "1,0.5,0", "5,0.5,0") == drawn_twice(0, 4)
-  })
-}
-
-test "so is one triangle in another order, before the ladder that it makes unclear" with scenarios {
-  level = `{"vertices":[[0,0,0],[3,0,0],[6,0,0],[0,2,0],[3,2,0],[6,2,0],[6,2,0],[3,2,0],[3,0,0]],`
-    + `"triangles":[[8,7,6],[0,1,4],[0,4,3],[1,2,5],[1,5,4]],`
-    + `"ladders":[{"name":"step","bottom":[4,1.5,0],"top":[1,1.5,0]}]}`
-
-  with_tool(() => {
-    write_file("level", level)
-    expect run_command("level -", input: "[]") == drawn_twice(0, 4)
-  })
-}
-
-test "a hall may have a copy on another storey" with scenarios {
-  trips = `[{"name":"through","from":[1,0.5,0],"to":[5,0.5,0]},`
-    + `{"name":"upstairs","from":[1,0.5,3],"to":[5,0.5,3]}]`
-
-  expect_lines("", two_halls(3), trips, 0, [
-    `{"trip":"through","path":"new","old_length":4.2687,"new_length":4.1231,`
-      + `"floor_check":{"old":"passed","new":"passed"},"waypoints":[{"at":[1,0.5,0]},`
-      + `{"at":[3,1,0]},{"at":[3,1,0],"door":"gate"},{"at":[5,0.5,0]}]}`,
-    `{"trip":"upstairs","path":"new","old_length":4.2687,"new_length":4,`
-      + `"floor_check":{"old":"passed","new":"passed"},"waypoints":[{"at":[1,0.5,3]},`
-      + `{"at":[5,0.5,3]}]}`,
-  ])
 }
 
 test "along a hall to a mound, all is rounded but the trip's ends and two waypoints"
