@@ -15,3 +15,24 @@ test "bad input is refused before anything is printed" with scenarios {
   expect run(house, "[]", operands: "level").exit_code == 2
   expect run(house, "[]") == CommandResult {}
 }
+
+test "a misplaced door is reported before a triangle that's drawn twice or a bad ladder"
+    with scenarios {
+  level = `{"vertices":[[0,0,0],[4,0,0],[4,4,0],[0,4,0],[0,0,0],[4,0,0],[4,4,0]],`
+    + `"triangles":[[0,1,2],[0,2,3],[4,5,6]],"doors":[{"name":"gate","edge":[0,2]},`
+    + `{"name":"in a wall","edge":[0,3]}],"ladders":[{"name":"to nowhere","bottom":[1,3,0],`
+    + `"top":[1,3,3]}]}`
+  trips = `[{"name":"across","from":[3,1,0],"to":[1,3,0]}]`
+
+  expect run(level, trips)
+    == refusal("can't use the level: doors[1]: it isn't on an edge that two triangles share")
+}
+
+test "a level with a misspelled field is refused, and the message names it" with scenarios {
+  level = `{"vertices":[[0,0,0],[4,0,0],[4,4,0],[0,4,0]],"triangles":[[0,1,2],[0,2,3]],`
+    + `"dors":[{"name":"gate","edge":[0,2]}]}`
+  trips = `[{"name":"across","from":[3,1,0],"to":[1,3,0]}]`
+
+  result = run(level, trips)
+  expect result.exit_code == 2 and result.stdout == "" and result.stderr.contains("dors")
+}

@@ -93,6 +93,33 @@ test "a door in open floor is a wall to a direct path, unless the old path uses 
   ])
 }
 
+test "a direct path takes the nearer half of a wide door, and no door that it starts in"
+    with scenarios {
+  level = `{"vertices":[[0,0,0],[4,0,0],[8,0,0],[0,4,0],[4,4,0],[8,4,0],[4,2,0]],`
+    + `"triangles":[[0,1,6],[0,6,3],[3,6,4],[1,2,6],[2,5,6],[5,4,6]],"doors":[{"name":"gate",`
+    + `"edge":[1,6]},{"name":"gate","edge":[6,4]}]}`
+  trips = `[{"name":"south half","from":[3,0.5,0],"to":[5,0.5,0]},{"name":"north half",`
+    + `"from":[5,3.5,0],"to":[3,3,0]},{"name":"from the doorway, east","from":[4,0.5,0],`
+    + `"to":[5,0.5,0]},{"name":"from the doorway, west","from":[4,0.5,0],"to":[3,0.5,0]}]`
+
+  expect run(level, trips, "--direct") == output(0, [
+    `{"trip":"south half","path":"direct","old_length":2.2361,"new_length":2.2361,`
+      + `"direct_length":2.2361,"floor_check":{"old":"passed","new":"passed","direct":"passed"},`
+      + `"waypoints":[{"at":[3,0.5,0]},{"at":[4,1,0]},{"at":[4,1,0],"door":"gate"},`
+      + `{"at":[5,0.5,0]}]}`,
+    `{"trip":"north half","path":"direct","old_length":2.118,"new_length":2.118,`
+      + `"direct_length":2.118,"floor_check":{"old":"passed","new":"passed","direct":"passed"},`
+      + `"waypoints":[{"at":[5,3.5,0]},{"at":[4,3,0]},{"at":[4,3,0],"door":"gate"},`
+      + `{"at":[3,3,0]}]}`,
+    `{"trip":"from the doorway, east","path":"direct","old_length":1,"new_length":1,`
+      + `"direct_length":1,"floor_check":{"old":"passed","new":"passed","direct":"passed"},`
+      + `"waypoints":[{"at":[4,0.5,0]},{"at":[5,0.5,0]}]}`,
+    `{"trip":"from the doorway, west","path":"direct","old_length":1,"new_length":1,`
+      + `"direct_length":1,"floor_check":{"old":"passed","new":"passed","direct":"passed"},`
+      + `"waypoints":[{"at":[4,0.5,0]},{"at":[3,0.5,0]}]}`,
+  ])
+}
+
 test "a direct path keeps its pauses and slopes, and wins a tie" with scenarios {
   level = `{"vertices":[[0,0,0],[6,0,0],[12,0,0],[0,6,0],[6,6,0],[12,6,0],[12,2,0],[12,4,0],`
     + `[16,0,0],[16,6,0],[12,0,3],[16,0,3],[16,6,3],[12,6,3],[0,10,2],[6,10,2],[0,14,2],`
@@ -183,6 +210,17 @@ test "a direct path that rounding pushes off a sheer slope gives way to the old 
   expect line.path == "old" and line.reason == "off_floor"
   expect line.direct_length == line.new_length and line.floor_check?.get("direct") == "failed"
   expect line.waypoints == decoded(without).waypoints
+}
+
+test "on a sheer slope, the line has the old path and all three lengths and checks" with scenarios {
+  trips = `[{"name":"up the cliff","from":[1,1.345,0],"to":[-1,1.345,5.895]}]`
+
+  expect run(cliff, trips, "--direct") == output(0, [
+    `{"trip":"up the cliff","path":"old","reason":"off_floor","old_length":7.3086,`
+      + `"new_length":7.8943,"direct_length":7.8943,"floor_check":{"old":"passed","new":"failed",`
+      + `"direct":"failed"},"waypoints":[{"at":[1,1.345,0]},{"at":[0,1,0]},`
+      + `{"at":[-0.0005,1.5,4.5]},{"at":[-1,1.345,5.895]}]}`,
+  ])
 }
 
 test "--direct keeps rule 9, and changes no more of a line than it has to" (

@@ -91,6 +91,23 @@ test "a trip keeps its door when a climb that comes back is left out" with scena
   ])
 }
 
+test "a trip that loses its climb at a door's post goes around the post" with scenarios {
+  level = `{"vertices":[[0,0,0],[20,0,0],[20,20,0],[0,20,0],[4,4,0],[2,2,3],[8,2,3],[2,8,3]],`
+    + `"triangles":[[0,1,4],[1,2,4],[2,3,4],[3,0,4],[5,6,7]],"doors":[{"name":"gate",`
+    + `"edge":[4,2]}],"ladders":[{"name":"loft","bottom":[4,4,0],"top":[4,4,3]}]}`
+  trips = `[{"name":"around the post","from":[6,5,0],"to":[5,6,0]},{"name":"through the gate",`
+    + `"from":[13,11,0],"to":[11,14,0]}]`
+
+  expect run(level, trips) == output(0, [
+    `{"trip":"around the post","path":"new","old_length":4.4721,"new_length":4.4721,`
+      + `"floor_check":{"old":"passed","new":"passed"},"waypoints":[{"at":[6,5,0]},{"at":[4,4,0]},`
+      + `{"at":[5,6,0]}]}`,
+    `{"trip":"through the gate","path":"new","old_length":3.6503,"new_length":3.6503,`
+      + `"floor_check":{"old":"passed","new":"passed"},"waypoints":[{"at":[13,11,0]},`
+      + `{"at":[12,12,0]},{"at":[12,12,0],"door":"gate"},{"at":[11,14,0]}]}`,
+  ])
+}
+
 test "a trip may go up one ladder and down another" with scenarios {
   level = large_room_with(
     `{"name":"east","bottom":[2,1,0],"top":[2,1,3]},{"name":"north","bottom":[1,2,0],"top":[1,2,3]}`

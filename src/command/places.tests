@@ -96,6 +96,50 @@ test "a direct path is rounded, and a trip with no path keeps its line" with sce
   ])
 }
 
+test "a pause is rounded in a square doorway, but not in a slanted one or at a ladder"
+    with scenarios {
+  level = `{"vertices":[[0,0,0],[3,0,0],[6,0,0],[9,0,0],[0,2.25,0],[3,2.25,0],[6.25,2.25,0],`
+    + `[9,2.25,0],[7,0,3],[11,0,3],[7,4,3]],"triangles":[[0,1,5],[0,5,4],[1,2,6],[1,6,5],[2,3,7],`
+    + `[2,7,6],[8,9,10]],"doors":[{"name":"square","edge":[1,5]},{"name":"slanted","edge":[2,6]}],`
+    + `"ladders":[{"name":"loft","bottom":[7.125,1.876,0],"top":[7.125,1.876,3]}]}`
+  trips = `[{"name":"to the loft","from":[0.123,1.456,0],"to":[8.004,0.996,3]}]`
+
+  expect run(level, trips, "--places 2") == output(0, [
+    `{"trip":"to the loft","path":"new","old_length":11.5356,"new_length":11.5154,`
+      + `"floor_check":{"old":"passed","new":"passed"},"waypoints":[{"at":[0.123,1.456,0]},`
+      + `{"at":[3,1.13,0]},{"at":[3,1.13,0],"door":"square"},{"at":[6.125,1.125,0]},`
+      + `{"at":[6.125,1.125,0],"door":"slanted"},{"at":[7.125,1.876,0]},{"at":[7.125,1.876,3],`
+      + `"ladder":"loft"},{"at":[8.004,0.996,3]}]}`,
+  ])
+}
+
+test "over humps, one waypoint keeps its digits and the others are rounded" with scenarios {
+  level = `{"vertices":[[0,0,0],[0,3,0.5],[2,0,1],[2,3,0.5],[4,0,1],[4,3,0],[6,0,2],[6,3,0.5]],`
+    + `"triangles":[[0,1,3],[0,3,2],[2,3,4],[3,5,4],[4,5,7],[4,7,6]]}`
+  trips = `[{"name":"over the humps","from":[0,1.2,0.2],"to":[6,1.8,1.1]}]`
+
+  expect run(level, trips, "--places 1") == output(0, [
+    `{"trip":"over the humps","path":"new","old_length":6.3259,"new_length":6.3041,`
+      + `"floor_check":{"old":"passed","new":"passed"},"waypoints":[{"at":[0,1.2,0.2]},`
+      + `{"at":[0.9,1.3,0.2]},{"at":[2,1.4,0.7667]},{"at":[3,1.5,0.8]},{"at":[4,1.6,0.5]},`
+      + `{"at":[5.1,1.7,0.7]},{"at":[6,1.8,1.1]}]}`,
+  ])
+}
+
+test "a direct path through a dip keeps its digits, though it's far shorter than the old one"
+    with scenarios {
+  level = `{"vertices":[[0,0,1],[0,3,1],[2,0,0.5],[2,3,0],[4,0,1],[4,3,1]],"triangles":[[0,1,2],`
+    + `[1,3,2],[2,3,4],[3,5,4]]}`
+  trips = `[{"name":"through the dip","from":[0,2.4,1],"to":[4,3,1]}]`
+
+  expect run(level, trips, "--direct --places 1") == output(0, [
+    `{"trip":"through the dip","path":"direct","old_length":5.388,"new_length":4.4825,`
+      + `"direct_length":4.4776,"floor_check":{"old":"passed","new":"passed","direct":"passed"},`
+      + `"waypoints":[{"at":[0,2.4,1]},{"at":[0.3636,2.4545,0.9091]},{"at":[2,2.7,0.05]},`
+      + `{"at":[4,3,1]}]}`,
+  ])
+}
+
 test "an old path is rounded, unless that lengthens it" with scenarios {
   (y, rounded) = each(("-4.008", "-2"), ("-4.012", "-2.006"))
   peak =
