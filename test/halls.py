@@ -1,14 +1,16 @@
 #!/usr/bin/env python3
 """Times --places on long halls, where rounding one waypoint can make room for the next."""
 import itertools
-import json
-import os
 import random
-import subprocess
 import sys
 
 sys.dont_write_bytecode = True
-from levels import run
+from program import points_of, run
+
+random.seed(1)
+
+# In seconds. A hall takes a tenth of one, but minutes if rounding is quadratic.
+TIME_LIMIT = 5
 
 
 def hall(sections):
@@ -19,13 +21,6 @@ def hall(sections):
     return {"vertices": vertices, "triangles": triangles}
 
 
-def quickly_rounded(places, *options):
-    """Runs the latest files again. It takes a tenth of a second, but minutes if it's quadratic."""
-    command = [os.environ["PROGRAM"], "--places", str(places), *options, "level.json", "trips.json"]
-    output = subprocess.run(command, check=True, stdout=subprocess.PIPE, timeout=5).stdout
-    return [waypoint["at"] for waypoint in json.loads(output)["waypoints"]]
-
-
 def hall_to_a_mound(cells):
     flat = [[[x, 0, 0], [x, 2.25, 0]] for x in range(-cells, 1)]
     level = hall(flat + [[[1, 0, 2], [1, 2.25, 0.5]], [[2, -0.5, 0], [2, 2.25, 1]]])
@@ -33,7 +28,9 @@ def hall_to_a_mound(cells):
     run(level, [trip])
     expected = ([trip["from"]] + [[x / 2, 1.13, 0] for x in range(1 - 2 * cells, 1)]
                 + [[0.5, 1.13, 0.25], [1, 1.125, 1.25], [1.5, 1.125, 1.5], trip["to"]])
-    assert quickly_rounded(2) == quickly_rounded(2, "--direct") == expected
+    for options in [[], ["--direct"]]:
+        [line] = run(level, [trip], "--places", "2", *options, timeout=TIME_LIMIT)
+        assert points_of(line) == expected
 
 
 def random_hall(cells):
@@ -55,8 +52,9 @@ def random_hall(cells):
 
     ends = [[-xs[-1], 1.125, random.randrange(50) / 1000], [2, 0.875, 0.5]]
     random.shuffle(ends)
-    run(level, [{"name": "hall", "from": ends[0], "to": ends[1]}])
-    quickly_rounded(2, *random.choice([[], ["--direct"]]))
+    trips = [{"name": "hall", "from": ends[0], "to": ends[1]}]
+    run(level, trips)
+    run(level, trips, "--places", "2", *random.choice([[], ["--direct"]]), timeout=TIME_LIMIT)
 
 
 hall_to_a_mound(cells=8000)

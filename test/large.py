@@ -6,7 +6,8 @@ import sys
 import time
 
 sys.dont_write_bytecode = True
-from levels import grid, hills, run
+from levels import grid, hills
+from program import run
 
 
 def hills_with_pillars(size, trip_count):

@@ -1,28 +1,8 @@
-"""Makes large levels for the scripts, and runs the built program on them."""
-import json
+"""Makes large levels for the scripts."""
 import math
-import os
 import random
-import subprocess
 
 random.seed(1)
-
-
-def run(level, trips, *options):
-    for name, value in [("level.json", level), ("trips.json", trips)]:
-        with open(name, "w") as file:
-            file.write(json.dumps(value))
-    command = [os.environ["PROGRAM"], *options, "level.json", "trips.json"]
-    output = subprocess.run(command, check=True, stdout=subprocess.PIPE, timeout=300).stdout
-    lines = [json.loads(line) for line in output.splitlines()]
-    assert len(lines) == len(trips)
-    for trip, line in zip(trips, lines):
-        points = [waypoint["at"] for waypoint in line["waypoints"]]
-        length = sum(map(math.dist, points, points[1:]))
-        assert points[0] == trip["from"] and points[-1] == trip["to"], trip
-        assert abs(length - line[line["path"] + "_length"]) < 0.001, trip
-        assert length < line["old_length"] + 0.001, trip
-    return lines
 
 
 def grid(width, depth, is_floor, height):

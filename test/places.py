@@ -2,48 +2,46 @@
 """Runs --places on large levels, and follows each rounded path over a height map of its own."""
 import json
 import math
-import os
-import subprocess
 import sys
 import time
 
 sys.dont_write_bytecode = True
-from levels import grid, hills, run
+from levels import grid, hills
+from program import length_of, points_of, run
 
 
-def run_rounded(lines, places, *options):
-    """Runs the latest files again with --places, and compares that with the lines they gave."""
-    command = [os.environ["PROGRAM"], "--places", str(places), *options, "level.json", "trips.json"]
-    output = subprocess.run(command, check=True, stdout=subprocess.PIPE, timeout=300).stdout
-    rounded = [json.loads(line) for line in output.splitlines()]
+def check_rounding(lines, rounded, places):
+    """Compares the lines that were printed without --places and with it."""
     assert len(rounded) == len(lines)
     for before, line in zip(lines, rounded):
         assert {**line, "waypoints": before["waypoints"]} == before
-        exact, points = ([point["at"] for point in each["waypoints"]] for each in [before, line])
+        exact, points = points_of(before), points_of(line)
         assert len(points) == len(exact) and (points[0], points[-1]) == (exact[0], exact[-1])
-        assert sum(map(math.dist, points, points[1:])) < line["old_length"] + 0.0001
+        assert length_of(line) < line["old_length"] + 0.0001
         for point, was in zip(points, exact):
             assert point == was or all(
                 round(a, places) == a and abs(a - b) < 0.5 / 10 ** places + 1e-9
                 for a, b in zip(point, was))
-    return rounded
 
 
 def hills_with_pillars(size, trip_count):
     level, trips, follow = hills(size, trip_count, lambda x, y: x % 7 > 1 or y % 5 > 1)
     lines = run(level, trips)
-    rounded = run_rounded(lines, 2)
-    assert len(json.dumps(rounded)) < 0.9 * len(json.dumps(lines))
-    for line in rounded + run_rounded(lines, 1):
-        follow(line, 0.05 + 1e-9)
+    for places in [2, 1]:
+        rounded = run(level, trips, "--places", str(places))
+        check_rounding(lines, rounded, places)
+        assert len(json.dumps(rounded)) < 0.9 * len(json.dumps(lines))
+        for line in rounded:
+            follow(line, 0.05 + 1e-9)
 
 
 def a_million_triangles(trip_count):
     level, trips, follow = hills(750, trip_count, lambda x, y: math.hypot(x - 375, y - 375) > 140)
     lines = run(level, trips, "--direct")
     started = time.monotonic()
-    rounded = run_rounded(lines, 1, "--direct")
+    rounded = run(level, trips, "--places", "1", "--direct")
     assert time.monotonic() - started < trip_count  # A second a trip, even counting the loading.
+    check_rounding(lines, rounded, 1)
     for line in rounded:
         follow(line, 0.05 + 1e-9)
 
@@ -55,10 +53,10 @@ def one_long_steep_hall():
     level = grid(99_999, 1, lambda x, y: True, lambda x, y: x % 3 * 2)
     for vertex in level["vertices"]:
         vertex[0] = round(vertex[0] + vertex[0] % 3 * 0.01 * (vertex[0] % 5), 3)
-    [line] = run_rounded(run(level, [trip]), 1)
-    points = [waypoint["at"] for waypoint in line["waypoints"]]
-    assert len(points) == 100_000 and line["old_length"] - line["new_length"] > 0.09
-    assert abs(sum(map(math.dist, points, points[1:])) - line["old_length"]) < 0.0001
+    [line] = run(level, [trip], "--places", "1")
+    check_rounding(run(level, [trip]), [line], 1)
+    assert len(line["waypoints"]) == 100_000 and line["old_length"] - line["new_length"] > 0.09
+    assert abs(length_of(line) - line["old_length"]) < 0.0001
 
 
 hills_with_pillars(size=300, trip_count=200)
