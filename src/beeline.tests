@@ -1,6 +1,6 @@
 import ./floor_model
 import ./geometry { Point }
-import ./level { Blueprint, Door }
+import ./level/blueprint { Blueprint, Door }
 import ./old_module { spot }
 import ./samples { Layout, Terrain, World, at, grid, ridge }
 

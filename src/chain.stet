@@ -1,6 +1,7 @@
 // A corridor as a linked list of exits, so that it can be moved over a vertex anywhere along it.
 import ./funnel { Side }
-import ./level { Exit, Level }
+import ./level { Level }
+import ./level/exits { Exit }
 
 // The vertex that a character passes on this side as it takes the exit.
 pub fn vertex_on(exit: Exit, side: Side) -> Size {

@@ -1,4 +1,4 @@
-import ./level { Blueprint, Door }
+import ./level/blueprint { Blueprint, Door }
 import ./samples { exits_along, grid }
 
 // The triangles 0, 3, 6, 7, 4 and 1 go counterclockwise around the middle of this yard.

@@ -1,4 +1,4 @@
-import ./level { Ladder, Blueprint }
+import ./level/blueprint { Ladder, Blueprint }
 import ./route { Leg }
 import ./samples { at, grid, meter, walk }
 

@@ -1,7 +1,7 @@
 import random
 import ./floor_model
 import ./geometry { leftness }
-import ./level { Blueprint, Door }
+import ./level/blueprint { Blueprint, Door }
 import ./old_module { Corridor }
 import ./old_paths { corridor_for, step }
 import ./route { Leg, Route }

@@ -4,7 +4,8 @@
 // It keeps the triangles that the character may be standing on, and not just its position. So a
 // waypoint on a thin wall, or where two rooms touch at a corner, is no way to the other side.
 import ./geometry { Point }
-import ./level { Exit, Level }
+import ./level { Level }
+import ./level/exits { Exit }
 import ./route { Leg, Route }
 import ./span { Fraction, Span, ends_of_line, in_order, span_on }
 import ./walkable {

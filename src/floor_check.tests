@@ -1,7 +1,7 @@
 import random
 import ./floor_model
 import ./geometry { distance, leftness }
-import ./level { Blueprint, Door, Ladder }
+import ./level/blueprint { Blueprint, Door, Ladder }
 import ./old_module { finder_for, spot }
 import ./route { Move }
 import ./samples { Layout, Terrain, World, at, grid, point_in, ridge, walk }

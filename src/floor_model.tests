@@ -6,7 +6,7 @@
 // wall, or runs along one, is judged like any other.
 import big { Integer }
 import ./geometry { Point }
-import ./level { Blueprint }
+import ./level/blueprint { Blueprint }
 import ./route { Leg, Route }
 import ./samples { tolerance }
 

@@ -1,7 +1,8 @@
 // The funnel algorithm, in Lee and Preparata's form, which takes linear time. It finds the shortest
 // way through a run of triangles, as seen from above.
 import ./geometry { Point, leftness }
-import ./level { Exit, Level }
+import ./level { Level }
+import ./level/exits { Exit }
 
 // An edge that the path has to cross, with its ends as the character sees them on the way through.
 pub data Portal { left: Point, right: Point }

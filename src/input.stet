@@ -1,7 +1,8 @@
 // Reads the JSON files that describe a level and its trips.
 import json { Json }
 import ./geometry { Point, units_per_millimeter }
-import ./level { Blueprint, Door, Ladder, Level }
+import ./level { Level }
+import ./level/blueprint { Blueprint, Door, Ladder }
 
 // A number with more places is refused, since rounding it would move a trip's endpoints.
 type Meters = Decimal(3) where -100_000 <= it <= 100_000

@@ -1,5 +1,5 @@
 import ./geometry { Coordinate, distance }
-import ./level { Blueprint, Door }
+import ./level/blueprint { Blueprint, Door }
 import ./old_paths { step }
 import ./route { Move }
 import ./samples { Layout, Terrain, World, at_units }

@@ -2,7 +2,7 @@
 import json { Json }
 import ./choice { Choice, Direct, Measures }
 import ./geometry { Point, units_per_millimeter }
-import ./level { Blueprint }
+import ./level/blueprint { Blueprint }
 import ./planner { Outcome }
 import ./route { Leg, Route }
 

@@ -1,4 +1,4 @@
-import ./level { Blueprint, Door, Ladder }
+import ./level/blueprint { Blueprint, Door, Ladder }
 import ./old_module { finder_for, spot }
 import ./old_paths { step }
 import ./route { Route }

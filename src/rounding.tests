@@ -1,7 +1,7 @@
 import random
 import ./choice { choose, weigh_direct }
 import ./input { Trip }
-import ./level { Blueprint, Door, Ladder }
+import ./level/blueprint { Blueprint, Door, Ladder }
 import ./samples { at, gallery, grid, meter, stroll, walk }
 
 const no_limit = 1000 * meter

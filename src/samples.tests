@@ -3,7 +3,9 @@ import random
 import ./floor_check
 import ./floor_model
 import ./geometry { Coordinate, Point, Triangle, distance, leftness, max_coordinate }
-import ./level { Blueprint, Door, Exit, Ladder, Level }
+import ./level { Level }
+import ./level/exits { Exit }
+import ./level/blueprint { Blueprint, Door, Ladder }
 import ./route { Leg, Route }
 
 pub const meter = 10_000

@@ -1,7 +1,7 @@
 import random
 import ./floor_check
 import ./geometry { distance, leftness }
-import ./level { Blueprint, Door, Ladder }
+import ./level/blueprint { Blueprint, Door, Ladder }
 import ./old_module { finder_for }
 import ./old_paths { corridor_for }
 import ./samples {

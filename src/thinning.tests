@@ -1,5 +1,5 @@
 import ./floor_model
-import ./level { Blueprint }
+import ./level/blueprint { Blueprint }
 import ./samples { at, grid, meter, walk }
 
 // A hall whose floor has these heights, a meter apart.

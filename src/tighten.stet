@@ -6,7 +6,8 @@
 import ./chain { Chain, ring_from, undoes, vertex_on }
 import ./funnel { Corner, Portal, Side, pull_taut }
 import ./geometry { Point, leftness }
-import ./level { Exit, Level }
+import ./level { Level }
+import ./level/exits { Exit }
 
 // The exits lead from a triangle that `from` is on to one that `to` is on, and so does the result.
 pub fn tighten(level: Level, from: Point, take exits: List<Exit>, to: Point) -> List<Exit> {

@@ -1,5 +1,5 @@
 import random
-import ./level { Blueprint, Door }
+import ./level/blueprint { Blueprint, Door }
 import ./samples { Layout, Terrain, World, at, exits_along, grid, plaza, point_on }
 import ./string_model { StringModel, taut_in }
 

@@ -150,3 +150,18 @@ pub fn TriangleIndex.near(self, point: Point) -> List<Size> {
 
   found
 }
+
+pub spec fn are_holders(triangles: [Triangle], point: Point, numbers: [Size]) -> Bool {
+  (every number in numbers { number < triangles.size and triangles[number].holds(point) })
+    and every number, triangle in triangles {
+      if triangle.holds(point) { numbers.has(number) }
+    }
+}
+
+// Returns the numbers of just the triangles that hold the point.
+pub fn holders(triangles: [Triangle], index: TriangleIndex, point: Point) -> List<Size> {
+  proved require index.covers(triangles)
+  claim are_holders(triangles, point, result)
+
+  index.near(point).filter(number => triangles[number].holds(point))
+}

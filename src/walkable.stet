@@ -1,7 +1,9 @@
 // What rule 1 means, in terms of the designer's blueprint. Nothing here runs: the floor check is
 // proved to accept just the routes that this allows.
 import ./geometry { Point, is_on_edge, meet_on_edge }
-import ./level { Blueprint, Chain, Level, is_between, under_is_held }
+import ./level { Level }
+import ./level/blueprint { Blueprint, under_is_held }
+import ./level/ladder_ends { Chain, is_clear, links_at }
 import ./route { Leg, Route, pauses_in }
 import ./span { Fraction, ends_of_line, in_order, is_on, is_point_on, line_of_one_point }
 

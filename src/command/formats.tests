@@ -2,7 +2,7 @@
 // with src/input.stet or src/report.stet.
 import json { Json }
 import ../geometry { Point }
-import ../level { Blueprint }
+import ../level/blueprint { Blueprint }
 import ../route { Leg, Route }
 
 // A number is written and read by its digits, with no float.

@@ -1,6 +1,6 @@
 // Rule 7: a ladder is no way past a wall or a door, so its ends have to be on the floor and clear.
 import server/scenarios { CommandResult }
-import ../level { Door, Ladder }
+import ../level/blueprint { Door, Ladder }
 import ../samples { at, grid }
 import ./formats { level_file }
 import ./tool { refusal, run, run_trip }

@@ -2,7 +2,7 @@
 import json
 import server/scenarios { CommandResult }
 import ../floor_model
-import ../level { Blueprint }
+import ../level/blueprint { Blueprint }
 import ../old_paths { corridor_for }
 import ../route { Leg }
 import ../samples { Layout, Terrain, World }

@@ -2,7 +2,7 @@
 // paths.tests compares the pauses of random trips with the old path's.
 import server/scenarios
 import ../geometry { Point }
-import ../level { Blueprint, Door }
+import ../level/blueprint { Blueprint, Door }
 import ../old_paths { answer_for }
 import ../floor_model
 import ../route { Route }

@@ -2,7 +2,8 @@
 import server/scenarios
 import ../floor_model
 import ../geometry { Point }
-import ../level { Blueprint, Ladder, Level }
+import ../level { Level }
+import ../level/blueprint { Blueprint, Ladder }
 import ../route { Route }
 import ../samples { Layout, Terrain, World }
 import ./formats { Meters, PrintedTrip, decoded, exact_length, level_file, route_in, trips_file }

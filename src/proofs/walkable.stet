@@ -139,12 +139,12 @@ proof fn has_floor_on_the_spot(level: Level, point: Point, triangle: Int) {
 }
 
 proof fn clear_point_is_crossed(level: Level, point: Point, first: Int, last: Int) {
-  require level.blueprint.is_clear(point)
+  require is_clear(level.blueprint, point)
   require stands(level, first, point) and stands(level, last, point)
   claim can_step_across(level, point, first, last)
 
   under_is_held(level.blueprint, level.triangles, first, point)
-  prove level.blueprint.links_at(point, first, last)
+  prove links_at(level.blueprint, point, first, last)
   prove every chain: Chain {
     if chain.links(level.blueprint, point, first, last) {
       can_step_across(level, point, first, last)
@@ -235,11 +235,11 @@ pub proof fn climb_is_left_out(
 
 proof fn walk_ends_on_any(level: Level, before: Int, from: Point, leg: Leg, first: Int, last: Int) {
   require leg.move == :walk and can_move(level, before, from, leg, first)
-  require level.blueprint.is_clear(leg.to) and stands(level, last, leg.to)
+  require is_clear(level.blueprint, leg.to) and stands(level, last, leg.to)
   claim can_move(level, before, from, leg, last)
 
   under_is_held(level.blueprint, level.triangles, first, leg.to)
-  prove level.blueprint.links_at(leg.to, first, last)
+  prove links_at(level.blueprint, leg.to, first, last)
   prove every chain: Chain {
     if chain.links(level.blueprint, leg.to, first, last) {
       can_move(level, before, from, leg, last)

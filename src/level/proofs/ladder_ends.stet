@@ -1,100 +1,4 @@
-part of level
-
-// The corners are this triangle's, and are three different vertices.
-spec fn is_turned(blueprint: Blueprint, triangle: Int, corners: [Size; 3]) -> Bool {
-  blueprint.triangles.get(triangle) is some([a, b, c])
-    and a != b
-    and b != c
-    and c != a
-    and corners[0] == a
-    and ((corners[1] == b and corners[2] == c) or (corners[1] == c and corners[2] == b))
-}
-
-spec fn has_side(corners: [Size; 3], side: (Size, Size)) -> Bool {
-  [a, b, c] = corners
-  side == (a, b) or side == (b, c) or side == (c, a)
-}
-
-spec fn are_owners(corners: [[Size; 3]], owners: Map<(Size, Size), Size>) -> Bool {
-  (every side, owner in owners { owner < corners.size and has_side(corners[owner], side) })
-    and every number, three in corners {
-      owners.get((three[0], three[1])) == number
-        and owners.get((three[1], three[2])) == number
-        and owners.get((three[2], three[0])) == number
-    }
-}
-
-spec fn are_doorways(doors: [Door], doorways: Map<(Size, Size), Size>) -> Bool {
-  (every side, number in doorways {
-    number < doors.size and doors[number].stands_on(side.0, side.1)
-  })
-    and every number, door in doors {
-      doorways.get((door.posts[0], door.posts[1])) == number
-        and doorways.get((door.posts[1], door.posts[0])) == number
-    }
-}
-
-spec fn leads_to(
-  owners: Map<(Size, Size), Size>,
-  doorways: Map<(Size, Size), Size>,
-  side: (Size, Size),
-  to: Size,
-  door: Size?,
-) -> Bool {
-  owners.get((side.1, side.0)) == to and doorways.get(side) == door
-}
-
-proof fn joined_by_a_side(
-  blueprint: Blueprint,
-  corners: [[Size; 3]],
-  owners: Map<(Size, Size), Size>,
-  doorways: Map<(Size, Size), Size>,
-  first: Size,
-  second: Size,
-  door: Size?,
-) {
-  require corners.size == blueprint.triangles.size and first < corners.size
-  require every number, three in corners { is_turned(blueprint, number, three) }
-  require are_owners(corners, owners) and are_doorways(blueprint.doors, doorways)
-  claim if blueprint.joins(first, second, door) {
-    [a, b, c] = corners[first]
-    leads_to(owners, doorways, (a, b), second, door)
-      or leads_to(owners, doorways, (b, c), second, door)
-      or leads_to(owners, doorways, (c, a), second, door)
-  }
-}
-
-pub spec fn are_drawn(blueprint: Blueprint, triangles: [Triangle]) -> Bool {
-  triangles.size == blueprint.triangles.size
-    and every number, triangle in triangles { blueprint.draws(number, triangle) }
-}
-
-// The blueprint draws just one triangle under each number, as only one of its two directions is
-// counterclockwise.
-pub proof fn under_is_held(blueprint: Blueprint, triangles: [Triangle], number: Int, point: Point) {
-  require are_drawn(blueprint, triangles)
-  claim blueprint.is_under(number, point)
-    == (0 <= number < triangles.size and is_point_on(triangles[number], point))
-}
-
-proof fn copies_are_equal(blueprint: Blueprint, triangles: [Triangle], first: Int, second: Int) {
-  require are_drawn(blueprint, triangles) and 0 <= first < second < triangles.size
-  claim blueprint.are_copies(first, second)
-    == (triangles[first].normalized() == triangles[second].normalized())
-
-  (one, other) = (triangles[first], triangles[second])
-  prove blueprint.draws(first, one) and blueprint.draws(second, other)
-  prove blueprint.are_copies(first, second)
-    == (one.has_corners_of(other) and other.has_corners_of(one))
-  same_corners_normalize_alike(one, other)
-}
-
-spec fn are_holders(triangles: [Triangle], point: Point, numbers: [Size]) -> Bool {
-  (every number in numbers { number < triangles.size and triangles[number].holds(point) })
-    and every number, triangle in triangles {
-      if triangle.holds(point) { numbers.has(number) }
-    }
-}
+part of ladder_ends
 
 spec fn are_under(blueprint: Blueprint, point: Point, numbers: [Size]) -> Bool {
   (every number in numbers {
@@ -117,23 +21,23 @@ proof fn holders_are_under(
 
 proof fn chain_is_link(blueprint: Blueprint, point: Point, chain: Chain, first: Int, last: Int) {
   require chain.links(blueprint, point, first, last)
-  claim blueprint.links_at(point, first, last)
+  claim links_at(blueprint, point, first, last)
 }
 
 proof fn links_itself(blueprint: Blueprint, point: Point, triangle: Int) {
   require blueprint.is_under(triangle, point)
-  claim blueprint.links_at(point, triangle, triangle)
+  claim links_at(blueprint, point, triangle, triangle)
 
   chain_is_link(blueprint, point, Chain { triangles: [triangle] }, triangle, triangle)
 }
 
 proof fn link_goes_on(blueprint: Blueprint, point: Point, first: Int, middle: Int, last: Int) {
-  require blueprint.links_at(point, first, middle)
+  require links_at(blueprint, point, first, middle)
   require blueprint.joins(middle, last, none) and blueprint.is_under(last, point)
-  claim blueprint.links_at(point, first, last)
+  claim links_at(blueprint, point, first, last)
 
   prove every chain: Chain {
-    if chain.links(blueprint, point, first, middle) { blueprint.links_at(point, first, last) }
+    if chain.links(blueprint, point, first, middle) { links_at(blueprint, point, first, last) }
   } by {
     chain_is_link(blueprint, point, Chain { triangles: chain.triangles + [last] }, first, last)
   }
@@ -150,31 +54,31 @@ proof fn chain_is_linked_alike(
   steps: Int,
 ) {
   require chain.links(blueprint, point, first, last) and 0 <= steps < chain.triangles.size
-  claim blueprint.links_at(point, from, first)
-    == blueprint.links_at(point, from, chain.triangles[steps])
+  claim links_at(blueprint, point, from, first)
+    == links_at(blueprint, point, from, chain.triangles[steps])
 
   if steps > 0 {
     (previous, here) = (chain.triangles[steps - 1], chain.triangles[steps])
     chain_is_linked_alike(blueprint, point, from, chain, first, last, steps - 1)
 
     // An open edge can be crossed either way.
-    if blueprint.links_at(point, from, previous) {
+    if links_at(blueprint, point, from, previous) {
       link_goes_on(blueprint, point, from, previous, here)
     }
 
-    if blueprint.links_at(point, from, here) {
+    if links_at(blueprint, point, from, here) {
       link_goes_on(blueprint, point, from, here, previous)
     }
   }
 }
 
 proof fn are_linked_alike(blueprint: Blueprint, point: Point, from: Int, first: Int, last: Int) {
-  require blueprint.links_at(point, first, last)
-  claim blueprint.links_at(point, from, first) == blueprint.links_at(point, from, last)
+  require links_at(blueprint, point, first, last)
+  claim links_at(blueprint, point, from, first) == links_at(blueprint, point, from, last)
 
   prove every chain: Chain {
     if chain.links(blueprint, point, first, last) {
-      blueprint.links_at(point, from, first) == blueprint.links_at(point, from, last)
+      links_at(blueprint, point, from, first) == links_at(blueprint, point, from, last)
     }
   } by {
     chain_is_linked_alike(blueprint, point, from, chain, first, last, chain.triangles.size - 1)
@@ -194,7 +98,7 @@ spec fn is_search_from(
     and (every number in unreached { triangles.has(number) })
     and (every number in pending { triangles.has(number) and not unreached.has(number) })
     and every number in triangles {
-      unreached.has(number) or blueprint.links_at(point, first, number)
+      unreached.has(number) or links_at(blueprint, point, first, number)
     }
 }
 
@@ -251,7 +155,7 @@ proof fn search_decides(
   unreached: Set<Size>,
 ) {
   require is_finished(blueprint, point, exits, first, triangles, unreached)
-  claim unreached.is_empty() == blueprint.is_clear(point)
+  claim unreached.is_empty() == is_clear(blueprint, point)
 
   if unreached.keys().first() is some(last) {
     prove every chain: Chain {
@@ -270,10 +174,10 @@ proof fn search_decides(
       )
     }
 
-    prove not blueprint.links_at(point, first, last)
+    prove not links_at(blueprint, point, first, last)
   } else {
     prove every one in triangles {
-      every other in triangles { blueprint.links_at(point, one, other) }
+      every other in triangles { links_at(blueprint, point, one, other) }
     } by {
       // From the one, back to the first, and out to the other.
       links_itself(blueprint, point, one)
