@@ -1,12 +1,13 @@
 // Takes one trip from its endpoints to a path.
 import ./choice { Choice, Direct, choose, is_safe, weigh_direct }
+import ./climbs { never_climbs_back }
 import ./input { Trip }
 import ./level { Level }
 import ./old_module { Corridor, Finder, spot }
 import ./round_trips { without_round_trips }
 import ./route { Route, pauses_in }
 import ./straighten { straighten }
-import ./walkable { is_on_floor, is_walkable, never_climbs_back, never_leaves_floor }
+import ./walkable { is_on_floor, is_walkable, never_leaves_floor }
 
 pub type Obstacle = start_off_floor | end_off_floor | unreachable
 

@@ -1,12 +1,11 @@
 // Leaves out each climb that comes straight back to where it began. The old search only changes
 // triangles in the middle of an edge or by a ladder, so it can take such a climb as a short cut.
+import ./climbs { climb_is_left_out, climbs_back, keeps_up_with, leg_is_kept, never_climbs_back }
 import ./geometry { Point }
 import ./level { Level }
 import ./old_module { Corridor, Step }
 import ./route { Leg, Route, pauses_in }
-import ./walkable {
-  climb_is_left_out, climbs_back, is_walkable, keeps_up_with, leg_is_kept, never_climbs_back,
-}
+import ./walkable { is_walkable }
 
 part proofs/round_trips
 

@@ -4,8 +4,8 @@ import ./floor_check
 import ./floor_model
 import ./geometry { Coordinate, Point, Triangle, distance, leftness, max_coordinate }
 import ./level { Level }
-import ./level/exits { Exit }
 import ./level/blueprint { Blueprint, Door, Ladder }
+import ./level/exits { Exit }
 import ./route { Leg, Route }
 
 pub const meter = 10_000

@@ -2,10 +2,9 @@
 // proved to accept just the routes that this allows.
 import ./geometry { Point, is_on_edge, meet_on_edge }
 import ./level { Level }
-import ./level/blueprint { Blueprint, under_is_held }
-import ./level/ladder_ends { Chain, is_clear, links_at }
-import ./route { Leg, Route, pauses_in }
-import ./span { Fraction, ends_of_line, in_order, is_on, is_point_on, line_of_one_point }
+import ./level/blueprint { Blueprint }
+import ./route { Leg, Route }
+import ./span { Fraction, ends_of_line, in_order, is_on, is_point_on }
 
 part proofs/walkable
 
@@ -63,20 +62,6 @@ pub spec fn stands(level: Level, triangle: Int, point: Point) -> Bool {
 pub spec fn is_climb(level: Level, ladder: Size, from: Point, to: Point) -> Bool {
   level.blueprint.ladders.get(ladder) is some(own)
     and ((from, to) == (own.bottom, own.top) or (from, to) == (own.top, own.bottom))
-}
-
-// The second leg climbs back to where the first began, by the same ladder or a copy of it.
-pub spec fn climbs_back(level: Level, first: Leg, second: Leg) -> Bool {
-  first.move is :ladder(up)
-    and second.move is :ladder(down)
-    and is_climb(level, up, second.to, first.to)
-    and is_climb(level, down, first.to, second.to)
-}
-
-// Rule 3. However the character walks between two pauses, the second doesn't undo the first.
-pub spec fn never_climbs_back(level: Level, legs: [Leg]) -> Bool {
-  pauses = pauses_in(legs)
-  every i in 1..pauses.size { not climbs_back(level, pauses[i - 1], pauses[i]) }
 }
 
 // The leg can take a character from the triangle `before` to the triangle `after`.
@@ -156,52 +141,5 @@ pub proof fn walkable_stays_on_floor(level: Level, route: Route) {
     if can_reach(level, route, route.legs.size, triangle) { never_leaves_floor(level, route) }
   } by {
     reached_on_floor(level, route, route.legs.size, triangle)
-  }
-}
-
-// A character can get from one triangle to the other without moving, and without using a door.
-spec fn can_step_across(level: Level, point: Point, before: Int, after: Int) -> Bool {
-  can_move(level, before, point, Leg { to: point, move: :walk }, after)
-}
-
-// A ladder only takes a character from its one end to its other. Whichever triangle it steps off
-// onto, it could step across to any other that's there, and so it could where it got on.
-pub proof fn ladder_passes_nothing(level: Level, before: Int, from: Point, leg: Leg, after: Int) {
-  require leg.move is :ladder(_)
-  require stands(level, before, from) and can_move(level, before, from, leg, after)
-  claim every other in 0..level.triangles.size {
-    if stands(level, other, from) { can_step_across(level, from, before, other) }
-  } by {
-    clear_point_is_crossed(level, from, before, other)
-  }
-
-  claim every other in 0..level.triangles.size {
-    if stands(level, other, leg.to) { can_step_across(level, leg.to, after, other) }
-  } by {
-    clear_point_is_crossed(level, leg.to, after, other)  // Both ends are clear.
-  }
-}
-
-// Climbing a ladder and coming straight back gets a character nowhere that it couldn't step to on
-// the spot.
-pub proof fn round_trip_gains_nothing(level: Level, route: Route, legs: Int, triangle: Int) {
-  require 0 <= legs and legs + 2 <= route.legs.size
-  require route.legs[legs].move is :ladder(_) and route.legs[legs + 1].move == route.legs[legs].move
-  require can_reach(level, route, legs + 2, triangle)
-  claim any before in 0..level.triangles.size {
-    can_reach(level, route, legs, before)
-      and can_step_across(level, position_before(route, legs), before, triangle)
-  }
-
-  from = position_before(route, legs)
-  prove every before in 0..level.triangles.size {
-    every above in 0..level.triangles.size {
-      if can_reach(level, route, legs, before)
-          and can_move(level, before, from, route.legs[legs], above) {
-        can_step_across(level, from, before, triangle)
-      }
-    }
-  } by {
-    ladder_passes_nothing(level, before, from, route.legs[legs], above)
   }
 }

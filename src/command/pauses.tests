@@ -1,10 +1,10 @@
 // Rule 3: a path pauses at the old path's doors and ladders, but never climbs just to come back.
 // paths.tests compares the pauses of random trips with the old path's.
 import server/scenarios
+import ../floor_model
 import ../geometry { Point }
 import ../level/blueprint { Blueprint, Door }
 import ../old_paths { answer_for }
-import ../floor_model
 import ../route { Route }
 import ../samples { Layout, Terrain, World, grid }
 import ./formats { decoded, level_file, route_in, trips_file }
