@@ -1,4 +1,5 @@
-// A corridor as a linked list of exits, so that it can be moved over a vertex anywhere along it.
+// A corridor as a list of exits that each know the next and the previous, so that it can be moved
+// over a vertex anywhere along it.
 import ./funnel { Side }
 import ./level { Level }
 import ./level/exits { Exit }
@@ -26,53 +27,54 @@ pub fn ring_from(level: Level, first: Exit, side: Side) -> List<Exit>? {
   }
 }
 
-// A link that has been taken out has no exit, and nor has the one that stands for both ends.
-data Link { exit: Exit?, previous: Size, next: Size }
+// A place in the chain. One that has been taken out has no exit, and nor has the one that stands
+// for both ends.
+data Slot { exit: Exit?, previous: Size, next: Size }
 
 const ends = 0
 
-// Links are numbered as they're added, from 1, and a number is never used again.
-pub type Chain { links: List<Link> }
+// Slots are numbered as they're added, from 1, and a number is never used again.
+pub type Chain { slots: List<Slot> }
 
-// Exits that can take the place of those between two links, and pass a vertex on its other side.
+// Exits that can take the place of those between two slots, and pass a vertex on its other side.
 pub data Detour { after: Size, exits: List<Exit>, before: Size }
 
 pub fn Chain.new(exits: [Exit]) -> Chain {
-  var chain = Chain { links: [Link { exit: none, previous: ends, next: ends }] }
+  var chain = Chain { slots: [Slot { exit: none, previous: ends, next: ends }] }
   chain.follow(Detour { after: ends, exits, before: ends })
   chain
 }
 
-// The number that the next new link will have.
-pub fn Chain.next_number(self) -> Size { @links.size }
+// The number that the next new slot will have.
+pub fn Chain.next_number(self) -> Size { @slots.size }
 
-// This is none if the link has been taken out.
-pub fn Chain.exit_at(self, link: Size) -> Exit? { @links[link].exit }
+// This is none if the slot has been taken out.
+pub fn Chain.exit_at(self, slot: Size) -> Exit? { @slots[slot].exit }
 
 pub fn Chain.exits(self) -> List<Exit> {
-  var exits = List<Exit>(), link = @links[ends].next
-  while @exit_at(link) is some(exit) {
+  var exits = List<Exit>(), slot = @slots[ends].next
+  while @exit_at(slot) is some(exit) {
     exits.push(exit)
-    link = @links[link].next
+    slot = @slots[slot].next
   }
 
   exits
 }
 
-// Returns the other way around the vertex on this side of a link, unless a wall or a door is in
+// Returns the other way around the vertex on this side of a slot, unless a wall or a door is in
 // the way. If the chain goes right around the vertex, the detour just leaves out that loop.
-pub fn Chain.detour(self, level: Level, link: Size, side: Side) -> Detour? {
-  var first = try @exit_at(link), after = @links[link].previous
+pub fn Chain.detour(self, level: Level, slot: Size, side: Side) -> Detour? {
+  var first = try @exit_at(slot), after = @slots[slot].previous
   while @exit_at(after) is some(exit) and vertex_on(exit, side) == vertex_on(first, side) {
     first = exit
-    after = @links[after].previous
+    after = @slots[after].previous
   }
 
   ring = try ring_from(level, first, side)
-  var taken = 0, before = @links[after].next
+  var taken = 0, before = @slots[after].next
   while taken < ring.size and @exit_at(before) == ring[taken] {
     taken += 1
-    before = @links[before].next
+    before = @slots[before].next
   }
 
   var exits = List<Exit>()
@@ -84,26 +86,26 @@ pub fn Chain.detour(self, level: Level, link: Size, side: Side) -> Detour? {
 }
 
 pub fn Chain.follow(edit self, detour: Detour) {
-  var last = detour.after, before = detour.before, replaced = @links[detour.after].next
+  var last = detour.after, before = detour.before, replaced = @slots[detour.after].next
   while replaced != before {
-    @links[replaced].exit = none
-    replaced = @links[replaced].next
+    @slots[replaced].exit = none
+    replaced = @slots[replaced].next
   }
 
   for exit in detour.exits {
-    @links[last].next = @links.size
-    @links.push(Link { exit, previous: last, next: before })
-    last = @links.size - 1
+    @slots[last].next = @slots.size
+    @slots.push(Slot { exit, previous: last, next: before })
+    last = @slots.size - 1
   }
 
   // A loop that's left out may have been all that a dead end led to.
   while @exit_at(last) is some(into) and @exit_at(before) is some(back) and undoes(into, back) {
-    @links[last].exit = none
-    @links[before].exit = none
-    last = @links[last].previous
-    before = @links[before].next
+    @slots[last].exit = none
+    @slots[before].exit = none
+    last = @slots[last].previous
+    before = @slots[before].next
   }
 
-  @links[last].next = before
-  @links[before].previous = last
+  @slots[last].next = before
+  @slots[before].previous = last
 }

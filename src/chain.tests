@@ -5,10 +5,10 @@ import ./samples { exits_along, grid }
 const yard = grid(["..", ".."])
 
 // Returns the triangles after the first, once the corridor is moved over a vertex on its left.
-fn moved(blueprint: Blueprint, triangles: [Size], link: Size) -> List<Size>? {
+fn moved(blueprint: Blueprint, triangles: [Size], slot: Size) -> List<Size>? {
   level = Level.build(blueprint)
   var chain = Chain(exits_along(level, triangles))
-  chain.follow(try chain.detour(level, link, :left))
+  chain.follow(try chain.detour(level, slot, :left))
   chain.exits().map(exit => exit.to)
 }
 

@@ -6,7 +6,8 @@ import ./level { Level }
 import ./route { Route, pauses_in }
 import ./walkable { is_walkable, never_leaves_floor }
 
-// Why a new path gave way.
+// Why a new path gave way. These names are printed, so `wrong_links` keeps the C module's word for
+// pauses.
 pub type Rejection = broken_corridor | wrong_endpoints | wrong_links | off_floor | longer
 
 pub data Measures { length: Int, is_on_floor: Bool }
@@ -26,12 +27,12 @@ pub spec fn is_safe(level: Level, trip: Trip, route: Route) -> Bool {
   route.runs_between(trip.from, trip.to) and is_walkable(level, route)
 }
 
-spec fn has_same_links(route: Route, old_route: Route) -> Bool {
+spec fn has_same_pause_moves(route: Route, old_route: Route) -> Bool {
   pauses_in(route.legs).map(leg => leg.move) == pauses_in(old_route.legs).map(leg => leg.move)
 }
 
 spec fn is_no_worse(route: Route, old_route: Route) -> Bool {
-  has_same_links(route, old_route) and route.length() <= old_route.length()
+  has_same_pause_moves(route, old_route) and route.length() <= old_route.length()
 }
 
 pub spec fn Measures.are_of(self, level: Level, route: Route) -> Bool {
@@ -61,7 +62,7 @@ pub fn choose(level: Level, trip: Trip, old_route: Route, new_route: Route?) -> 
     none => true
     :broken_corridor => new_route is none
     :wrong_endpoints => new_route is some(route) and not route.runs_between(trip.from, trip.to)
-    :wrong_links => new_route is some(route) and not has_same_links(route, old_route)
+    :wrong_links => new_route is some(route) and not has_same_pause_moves(route, old_route)
     :off_floor => new_route is some(route) and not is_walkable(level, route)
     :longer => new_route is some(route) and route.length() > old_route.length()
   }
@@ -78,7 +79,7 @@ pub fn choose(level: Level, trip: Trip, old_route: Route, new_route: Route?) -> 
   rejection: Rejection? = if new_route is some(route) and new_measures is some(measures) {
     if not joins_ends(route, trip) {
       :wrong_endpoints
-    } else if route.links() != old_route.links() {
+    } else if route.pause_moves() != old_route.pause_moves() {
       :wrong_links
     } else if not measures.is_on_floor {
       :off_floor
@@ -106,7 +107,7 @@ pub fn weigh_direct(level: Level, trip: Trip, other: Route, take route: Route) -
 
   measures = measure(level, route)
   is_used = joins_ends(route, trip)
-    and route.links() == other.links()
+    and route.pause_moves() == other.pause_moves()
     and measures.is_on_floor
     and measures.length <= other.length()
   Direct { route, measures, is_used }

@@ -38,7 +38,7 @@ test "an old path that isn't safe is never used" {
   expect choose(pit(), trip, old_route, by_way_of(each(0.0, 1.5))).route is none
 }
 
-test "a direct path is used if it's shorter or as long, and safe, and uses the same links" {
+test "a direct path is used if it's shorter or as long, and safe, and has the same pauses" {
   (route, is_used) = each(
     (by_way_of(1), true),
     (by_way_of(0.5), true),

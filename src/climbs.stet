@@ -3,7 +3,7 @@
 import ./geometry { Point }
 import ./level { Level }
 import ./level/blueprint { under_is_held }
-import ./level/ladder_ends { Chain, is_clear, links_at }
+import ./level/ladder_ends { Passage, is_clear, connects_at }
 import ./route { Leg, Route, pauses_in }
 import ./span { Fraction, line_of_one_point }
 import ./walkable {

@@ -2,7 +2,9 @@
 import ./geometry { Point, Triangle }
 import ./level/blueprint { Blueprint }
 import ./level/copies { check_copies, has_no_copies_before, is_true_of_copies }
-import ./level/exits { Exit, are_exits_of, counterclockwise, is_between, link }
+import ./level/exits {
+  Exit, are_exits_of, counterclockwise, lies_between_its_triangles, find_exits,
+}
 import ./level/ladder_ends {
   check_ladders, has_clear_ends, has_good_ladders_before, is_true_of_ladders,
 }
@@ -27,7 +29,9 @@ pub type Level {
 
   // An exit's two triangles lie on either side of its edge, so they only meet there.
   claim every first, own in @exits {
-    every exit in own { is_between(@blueprint, @triangles, first, exit) }
+    every exit in own {
+      lies_between_its_triangles(@blueprint, @triangles, first, exit)
+    }
   }
 
   claim @index.covers(@triangles)
@@ -59,7 +63,7 @@ pub fn Level.build(take blueprint: Blueprint) -> Level {
     c: vertices[three[2]],
   })
 
-  exits = link(blueprint, corners)
+  exits = find_exits(blueprint, corners)
   check_copies(blueprint, triangles)
   index = TriangleIndex.new(triangles)
   check_ladders(blueprint, triangles, exits, index)

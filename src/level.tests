@@ -18,7 +18,7 @@ pub fn verdict(blueprint: Blueprint) -> Text {
   "accepted"
 }
 
-test "triangles that share an edge are linked, whichever way their corners go" {
+test "triangles that share an edge are joined, whichever way their corners go" {
   level = Level.build(Blueprint { ..square(), doors: [door(2, 0)] })
   expect level.exits[0] == [Exit { to: 1, left: 0, right: 2, door: 0 }]
   expect level.exits[1] == [Exit { to: 0, left: 2, right: 0, door: 0 }]

@@ -82,11 +82,16 @@ fn split_room(width: Coordinate = 40_000) -> Level {
 }
 
 // A level can't have a ladder in a doorway, so any ladder is given straight to the C module.
-fn links_between(level: Level, from: Point, to: Point, ladders: [LadderEnds] = []) -> List<Move>? {
+fn pause_moves_between(
+  level: Level,
+  from: Point,
+  to: Point,
+  ladders: [LadderEnds] = [],
+) -> List<Move>? {
   Blueprint { vertices, triangles, doors, .. } = level.blueprint
   corners = triangles.flat_map(three => copy three[..])
   var finder = Finder.open(vertices, corners, doors[0].posts, ladders)
-  (try finder.find(spot(level, from), spot(level, to))).old_route().links()
+  (try finder.find(spot(level, from), spot(level, to))).old_route().pause_moves()
 }
 
 // By way of the door's middle is just as far, and rounding once made it seem the shorter way.
@@ -96,9 +101,9 @@ test "a walk along a doorway doesn't use the door, even to or from a ladder" {
   for first in doorway {
     ladder = LadderEnds { bottom: spot(room, first), top: spot(room, loft) }
     for second in doorway {
-      expect links_between(room, first, second) == []
-      expect links_between(room, second, loft, [ladder]) == [:ladder(0)]
-      expect links_between(room, loft, second, [ladder]) == [:ladder(0)]
+      expect pause_moves_between(room, first, second) == []
+      expect pause_moves_between(room, second, loft, [ladder]) == [:ladder(0)]
+      expect pause_moves_between(room, loft, second, [ladder]) == [:ladder(0)]
     }
   }
 }
@@ -112,10 +117,10 @@ test "a walk with only one end in a doorway doesn't use the door" {
     ladder = LadderEnds { bottom: spot(room, doorway), top: spot(room, loft) }
     for j in 60..80 {
       beside = at_units(j * 10_000_030, j * 10_000_030 + 10)
-      expect links_between(room, doorway, beside) == []
-        and links_between(room, beside, doorway) == []
-      expect links_between(room, beside, loft, [ladder]) == [:ladder(0)]
-      expect links_between(room, loft, beside, [ladder]) == [:ladder(0)]
+      expect pause_moves_between(room, doorway, beside) == []
+        and pause_moves_between(room, beside, doorway) == []
+      expect pause_moves_between(room, beside, loft, [ladder]) == [:ladder(0)]
+      expect pause_moves_between(room, loft, beside, [ladder]) == [:ladder(0)]
     }
   }
 }

@@ -13,7 +13,7 @@ pub spec fn Route.runs_between(self, from: Point, to: Point) -> Bool {
   @start == from and to == if @legs.size == 0 { from } else { @legs[@legs.size - 1].to }
 }
 
-// The legs that use a door or a ladder, in order. Each says where it ends, too.
+// A pause is a leg that uses a door or a ladder. These are in order, and each says where it ends.
 pub spec fn pauses_in(legs: [Leg]) -> [Leg] {
   legs.filter(leg => leg.move is :door(_) | :ladder(_))
 }
@@ -24,8 +24,8 @@ pub fn Route.end(self) -> Point {
   if @legs.last() is some(leg) { leg.to } else { @start }
 }
 
-// The doors and ladders that the route uses, in order.
-pub fn Route.links(self) -> List<Move> {
+// Which doors and ladders the route uses, in order, but not where.
+pub fn Route.pause_moves(self) -> List<Move> {
   claim result == pauses_in(@legs).map(leg => leg.move)
 
   @legs.map(leg => leg.move).filter(move => move != :walk)

@@ -1,6 +1,6 @@
 import ./samples { at, meter, walk }
 
-test "a route's length counts slopes and ladders, and its links are in order" {
+test "a route's length counts slopes and ladders, and its pauses are in order" {
   route = Route {
     start: at(0, 0),
     legs: [
@@ -12,7 +12,7 @@ test "a route's length counts slopes and ladders, and its links are in order" {
   }
 
   expect route.length() == 11 * meter
-  expect route.links() == [:door(5), :ladder(1)]
+  expect route.pause_moves() == [:door(5), :ladder(1)]
   expect route.end() == at(2, 4, 9)
 }
 

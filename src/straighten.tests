@@ -189,7 +189,9 @@ test "on flat floors, the new path is always fit to use" (seed: u32, is_regular:
     corridor = corridor_for(level, from, to) else continue
     route = straighten(level, corridor) else panic("the corridor is whole")
     old_route = corridor.old_route()
-    expect route.start == from and route.end() == to and route.links() == old_route.links()
+    expect route.start == from
+      and route.end() == to
+      and route.pause_moves() == old_route.pause_moves()
     expect floor_check.passes(level, route) and route.length() <= old_route.length()
   }
 }
@@ -224,7 +226,7 @@ test "in every layout, the new path follows the ground" {
 
       // Only the ramp climbs so far with no ladder, unless the hills are vast.
       is_climb = (to.z - from.z).abs() > 2 * meter and layout.site != :vast
-      if is_climb and not route.links().any(link => link is :ladder(_)) { climb_count += 1 }
+      if is_climb and not route.pause_moves().any(move => move is :ladder(_)) { climb_count += 1 }
     }
   }
 

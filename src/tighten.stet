@@ -76,18 +76,18 @@ fn sweep(level: Level, edit chain: Chain, chord: Chord) -> Bool {
   var queue = Heap<(Int, Size)>(), queued = 0, has_moved = false
   loop {
     // The line comes to a vertex along an edge from a deeper one.
-    for link in queued..chain.next_number() {
-      exit = chain.exit_at(link) else continue
+    for slot in queued..chain.next_number() {
+      exit = chain.exit_at(slot) else continue
       depth = chord.depth(level, vertex_on(exit, chord.side))
       if 0 < depth < chord.depth(level, vertex_on(exit, chord.side.other())) {
-        queue.push((depth, link), (a, b) => a > b)
+        queue.push((depth, slot), (a, b) => a > b)
       }
     }
 
     queued = chain.next_number()
-    (depth, link) = queue.pop((a, b) => a > b) else break
-    if chain.exit_at(link) is none { continue }
-    detour = chain.detour(level, link, chord.side) else break
+    (depth, slot) = queue.pop((a, b) => a > b) else break
+    if chain.exit_at(slot) is none { continue }
+    detour = chain.detour(level, slot, chord.side) else break
 
     // If the floor goes twice around a vertex, the other way can be the longer one.
     if detour.exits.any(exit => chord.depth(level, vertex_on(exit, chord.side)) > depth) { break }

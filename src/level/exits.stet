@@ -8,7 +8,7 @@ part proofs/exits
 // A way out of a triangle, over an edge whose ends are on the left and the right as one leaves.
 pub data Exit { to: Size, left: Size, right: Size, door: Size? }
 
-pub spec fn is_between(
+pub spec fn lies_between_its_triangles(
   blueprint: Blueprint,
   triangles: [Triangle],
   first: Int,
@@ -59,7 +59,7 @@ fn sides(corners: [Size; 3]) -> [(Size, Size); 3] {
 
 // Since all corners go counterclockwise, two neighbors have their shared edge in opposite
 // directions.
-pub fn link(blueprint: Blueprint, corners: [[Size; 3]]) -> List<List<Exit>> {
+pub fn find_exits(blueprint: Blueprint, corners: [[Size; 3]]) -> List<List<Exit>> {
   proved require corners.size == blueprint.triangles.size
   proved require every number, three in corners { is_turned(blueprint, number, three) }
   claim if fails flaw {

@@ -7,11 +7,17 @@ import ./flaw { Flaw }
 
 part proofs/ladder_ends
 
-pub spec data Chain { triangles: List<Int> }
+pub spec data Passage { triangles: List<Int> }
 
-// The point is on each of the chain's triangles, and each shares an edge with the next that has no
-// door.
-pub spec fn Chain.links(self, blueprint: Blueprint, point: Point, first: Int, last: Int) -> Bool {
+// The point is on each of the passage's triangles, and each shares an edge with the next that has
+// no door.
+pub spec fn Passage.connects(
+  self,
+  blueprint: Blueprint,
+  point: Point,
+  first: Int,
+  last: Int,
+) -> Bool {
   @triangles.size > 0
     and @triangles[0] == first
     and @triangles[@triangles.size - 1] == last
@@ -19,9 +25,9 @@ pub spec fn Chain.links(self, blueprint: Blueprint, point: Point, first: Int, la
     and every i in 1..@triangles.size { blueprint.joins(@triangles[i - 1], @triangles[i], none) }
 }
 
-pub spec fn links_at(blueprint: Blueprint, point: Point, first: Int, last: Int) -> Bool {
+pub spec fn connects_at(blueprint: Blueprint, point: Point, first: Int, last: Int) -> Bool {
   opaque
-  any chain: Chain { chain.links(blueprint, point, first, last) }
+  any passage: Passage { passage.connects(blueprint, point, first, last) }
 }
 
 // Each triangle that the point is on can be reached from each other one, by way of those alone.
@@ -30,7 +36,7 @@ pub spec fn is_clear(blueprint: Blueprint, point: Point) -> Bool {
   every first in 0..blueprint.triangles.size {
     every last in 0..blueprint.triangles.size {
       if blueprint.is_under(first, point) and blueprint.is_under(last, point) {
-        links_at(blueprint, point, first, last)
+        connects_at(blueprint, point, first, last)
       }
     }
   }
@@ -113,7 +119,7 @@ fn are_connected(
   first = triangles[0]
   var unreached = Set.of(triangles), pending: List<Size> = [first]
   unreached.swap_remove(first)
-  proof links_itself(blueprint, point, first)
+  proof connects_to_itself(blueprint, point, first)
   while pending.pop() is some(triangle) {
     invariant is_search_from(blueprint, point, first, triangles, unreached, pending)
 
@@ -133,7 +139,7 @@ fn are_connected(
       }
 
       if exit.door is none and unreached.swap_remove(exit.to) {
-        proof link_goes_on(blueprint, point, first, triangle, exit.to)
+        proof connection_goes_on(blueprint, point, first, triangle, exit.to)
         pending.push(exit.to)
       }
     }

@@ -1,31 +1,32 @@
 part of climbs
 
-proof fn chain_is_walked(
+proof fn passage_is_walked(
   level: Level,
   point: Point,
-  chain: Chain,
+  passage: Passage,
   first: Int,
   last: Int,
   steps: Int,
 ) {
-  require chain.links(level.blueprint, point, first, last) and 0 <= steps < chain.triangles.size
+  require passage.connects(level.blueprint, point, first, last)
+    and 0 <= steps < passage.triangles.size
   claim can_walk(
     level,
     Line { from: point, to: point },
     Footing { triangle: first, along: line_start },
-    Footing { triangle: chain.triangles[steps], along: line_end },
+    Footing { triangle: passage.triangles[steps], along: line_end },
   )
 
   line = Line { from: point, to: point }
   start = Footing { triangle: first, along: line_start }
-  here = Footing { triangle: chain.triangles[steps], along: line_end }
+  here = Footing { triangle: passage.triangles[steps], along: line_end }
   has_floor_on_the_spot(level, point, here.triangle)
   if steps == 0 {
     can_stay(level, line, start)
     walk_goes_on(level, line, start, start, here)
   } else {
-    previous = Footing { triangle: chain.triangles[steps - 1], along: line_end }
-    chain_is_walked(level, point, chain, first, last, steps - 1)
+    previous = Footing { triangle: passage.triangles[steps - 1], along: line_end }
+    passage_is_walked(level, point, passage, first, last, steps - 1)
     has_floor_on_the_spot(level, point, previous.triangle)
     walk_goes_on(level, line, start, previous, here)
   }
@@ -46,13 +47,13 @@ proof fn clear_point_is_crossed(level: Level, point: Point, first: Int, last: In
   claim can_step_across(level, point, first, last)
 
   under_is_held(level.blueprint, level.triangles, first, point)
-  prove links_at(level.blueprint, point, first, last)
-  prove every chain: Chain {
-    if chain.links(level.blueprint, point, first, last) {
+  prove connects_at(level.blueprint, point, first, last)
+  prove every passage: Passage {
+    if passage.connects(level.blueprint, point, first, last) {
       can_step_across(level, point, first, last)
     }
   } by {
-    chain_is_walked(level, point, chain, first, last, chain.triangles.size - 1)
+    passage_is_walked(level, point, passage, first, last, passage.triangles.size - 1)
   }
 }
 
@@ -141,43 +142,48 @@ proof fn walk_ends_on_any(level: Level, before: Int, from: Point, leg: Leg, firs
   claim can_move(level, before, from, leg, last)
 
   under_is_held(level.blueprint, level.triangles, first, leg.to)
-  prove links_at(level.blueprint, leg.to, first, last)
-  prove every chain: Chain {
-    if chain.links(level.blueprint, leg.to, first, last) {
+  prove connects_at(level.blueprint, leg.to, first, last)
+  prove every passage: Passage {
+    if passage.connects(level.blueprint, leg.to, first, last) {
       can_move(level, before, from, leg, last)
     }
   } by {
-    chain_ends_walk(
+    passage_ends_walk(
       level,
       Line { from, to: leg.to },
       Footing { triangle: before, along: line_start },
-      chain,
+      passage,
       first,
       last,
-      chain.triangles.size - 1,
+      passage.triangles.size - 1,
     )
   }
 }
 
-proof fn chain_ends_walk(
+proof fn passage_ends_walk(
   level: Level,
   line: Line,
   start: Footing,
-  chain: Chain,
+  passage: Passage,
   first: Int,
   last: Int,
   steps: Int,
 ) {
   require can_walk(level, line, start, Footing { triangle: first, along: line_end })
-  require chain.links(level.blueprint, line.to, first, last) and 0 <= steps < chain.triangles.size
-  claim can_walk(level, line, start, Footing { triangle: chain.triangles[steps], along: line_end })
-  claim has_floor(level, line, chain.triangles[steps], line_end)
+  require passage.connects(level.blueprint, line.to, first, last)
+    and 0 <= steps < passage.triangles.size
+  claim can_walk(level, line, start, Footing {
+    triangle: passage.triangles[steps],
+    along: line_end,
+  })
 
-  here = Footing { triangle: chain.triangles[steps], along: line_end }
+  claim has_floor(level, line, passage.triangles[steps], line_end)
+
+  here = Footing { triangle: passage.triangles[steps], along: line_end }
   under_is_held(level.blueprint, level.triangles, here.triangle, line.to)
   if steps > 0 {
-    chain_ends_walk(level, line, start, chain, first, last, steps - 1)
-    previous = Footing { triangle: chain.triangles[steps - 1], along: line_end }
+    passage_ends_walk(level, line, start, passage, first, last, steps - 1)
+    previous = Footing { triangle: passage.triangles[steps - 1], along: line_end }
     walk_goes_on(level, line, start, previous, here)
   }
 }

@@ -19,73 +19,101 @@ proof fn holders_are_under(
   claim are_under(blueprint, point, numbers)
 }
 
-proof fn chain_is_link(blueprint: Blueprint, point: Point, chain: Chain, first: Int, last: Int) {
-  require chain.links(blueprint, point, first, last)
-  claim links_at(blueprint, point, first, last)
+proof fn passage_connects(
+  blueprint: Blueprint,
+  point: Point,
+  passage: Passage,
+  first: Int,
+  last: Int,
+) {
+  require passage.connects(blueprint, point, first, last)
+  claim connects_at(blueprint, point, first, last)
 }
 
-proof fn links_itself(blueprint: Blueprint, point: Point, triangle: Int) {
+proof fn connects_to_itself(blueprint: Blueprint, point: Point, triangle: Int) {
   require blueprint.is_under(triangle, point)
-  claim links_at(blueprint, point, triangle, triangle)
+  claim connects_at(blueprint, point, triangle, triangle)
 
-  chain_is_link(blueprint, point, Chain { triangles: [triangle] }, triangle, triangle)
+  passage_connects(blueprint, point, Passage { triangles: [triangle] }, triangle, triangle)
 }
 
-proof fn link_goes_on(blueprint: Blueprint, point: Point, first: Int, middle: Int, last: Int) {
-  require links_at(blueprint, point, first, middle)
+proof fn connection_goes_on(
+  blueprint: Blueprint,
+  point: Point,
+  first: Int,
+  middle: Int,
+  last: Int,
+) {
+  require connects_at(blueprint, point, first, middle)
   require blueprint.joins(middle, last, none) and blueprint.is_under(last, point)
-  claim links_at(blueprint, point, first, last)
+  claim connects_at(blueprint, point, first, last)
 
-  prove every chain: Chain {
-    if chain.links(blueprint, point, first, middle) { links_at(blueprint, point, first, last) }
+  prove every passage: Passage {
+    if passage.connects(blueprint, point, first, middle) {
+      connects_at(blueprint, point, first, last)
+    }
   } by {
-    chain_is_link(blueprint, point, Chain { triangles: chain.triangles + [last] }, first, last)
+    passage_connects(
+      blueprint,
+      point,
+      Passage { triangles: passage.triangles + [last] },
+      first,
+      last,
+    )
   }
 }
 
-// Whatever links to one of a chain's triangles links to all of them.
-proof fn chain_is_linked_alike(
+// Whatever connects to one of a passage's triangles connects to all of them.
+proof fn passage_is_connected_alike(
   blueprint: Blueprint,
   point: Point,
   from: Int,
-  chain: Chain,
+  passage: Passage,
   first: Int,
   last: Int,
   steps: Int,
 ) {
-  require chain.links(blueprint, point, first, last) and 0 <= steps < chain.triangles.size
-  claim links_at(blueprint, point, from, first)
-    == links_at(blueprint, point, from, chain.triangles[steps])
+  require passage.connects(blueprint, point, first, last) and 0 <= steps < passage.triangles.size
+  claim connects_at(blueprint, point, from, first)
+    == connects_at(blueprint, point, from, passage.triangles[steps])
 
   if steps > 0 {
-    (previous, here) = (chain.triangles[steps - 1], chain.triangles[steps])
-    chain_is_linked_alike(blueprint, point, from, chain, first, last, steps - 1)
+    (previous, here) = (passage.triangles[steps - 1], passage.triangles[steps])
+    passage_is_connected_alike(blueprint, point, from, passage, first, last, steps - 1)
 
     // An open edge can be crossed either way.
-    if links_at(blueprint, point, from, previous) {
-      link_goes_on(blueprint, point, from, previous, here)
+    if connects_at(blueprint, point, from, previous) {
+      connection_goes_on(blueprint, point, from, previous, here)
     }
 
-    if links_at(blueprint, point, from, here) {
-      link_goes_on(blueprint, point, from, here, previous)
+    if connects_at(blueprint, point, from, here) {
+      connection_goes_on(blueprint, point, from, here, previous)
     }
   }
 }
 
-proof fn are_linked_alike(blueprint: Blueprint, point: Point, from: Int, first: Int, last: Int) {
-  require links_at(blueprint, point, first, last)
-  claim links_at(blueprint, point, from, first) == links_at(blueprint, point, from, last)
+proof fn are_connected_alike(blueprint: Blueprint, point: Point, from: Int, first: Int, last: Int) {
+  require connects_at(blueprint, point, first, last)
+  claim connects_at(blueprint, point, from, first) == connects_at(blueprint, point, from, last)
 
-  prove every chain: Chain {
-    if chain.links(blueprint, point, first, last) {
-      links_at(blueprint, point, from, first) == links_at(blueprint, point, from, last)
+  prove every passage: Passage {
+    if passage.connects(blueprint, point, first, last) {
+      connects_at(blueprint, point, from, first) == connects_at(blueprint, point, from, last)
     }
   } by {
-    chain_is_linked_alike(blueprint, point, from, chain, first, last, chain.triangles.size - 1)
+    passage_is_connected_alike(
+      blueprint,
+      point,
+      from,
+      passage,
+      first,
+      last,
+      passage.triangles.size - 1,
+    )
   }
 }
 
-// Every triangle that the search has reached is linked to its first.
+// Every triangle that the search has reached is connected to its first.
 spec fn is_search_from(
   blueprint: Blueprint,
   point: Point,
@@ -98,7 +126,7 @@ spec fn is_search_from(
     and (every number in unreached { triangles.has(number) })
     and (every number in pending { triangles.has(number) and not unreached.has(number) })
     and every number in triangles {
-      unreached.has(number) or links_at(blueprint, point, first, number)
+      unreached.has(number) or connects_at(blueprint, point, first, number)
     }
 }
 
@@ -124,27 +152,37 @@ spec fn is_finished(
     }
 }
 
-proof fn chain_is_reached(
+proof fn passage_is_reached(
   blueprint: Blueprint,
   point: Point,
   exits: [List<Exit>],
   first: Size,
   triangles: [Size],
   unreached: Set<Size>,
-  chain: Chain,
+  passage: Passage,
   last: Size,
   steps: Int,
 ) {
   require is_finished(blueprint, point, exits, first, triangles, unreached)
-  require chain.links(blueprint, point, first, last) and 0 <= steps < chain.triangles.size
-  claim 0 <= chain.triangles[steps] < exits.size and not unreached.has(chain.triangles[steps])
+  require passage.connects(blueprint, point, first, last) and 0 <= steps < passage.triangles.size
+  claim 0 <= passage.triangles[steps] < exits.size and not unreached.has(passage.triangles[steps])
 
   if steps > 0 {
-    chain_is_reached(blueprint, point, exits, first, triangles, unreached, chain, last, steps - 1)
+    passage_is_reached(
+      blueprint,
+      point,
+      exits,
+      first,
+      triangles,
+      unreached,
+      passage,
+      last,
+      steps - 1,
+    )
   }
 }
 
-// Any two triangles that were reached are linked by way of the first, and no chain leads to
+// Any two triangles that were reached are connected by way of the first, and no passage leads to
 // another.
 proof fn search_decides(
   blueprint: Blueprint,
@@ -158,31 +196,31 @@ proof fn search_decides(
   claim unreached.is_empty() == is_clear(blueprint, point)
 
   if unreached.keys().first() is some(last) {
-    prove every chain: Chain {
-      if chain.links(blueprint, point, first, last) { not unreached.has(last) }
+    prove every passage: Passage {
+      if passage.connects(blueprint, point, first, last) { not unreached.has(last) }
     } by {
-      chain_is_reached(
+      passage_is_reached(
         blueprint,
         point,
         exits,
         first,
         triangles,
         unreached,
-        chain,
+        passage,
         last,
-        chain.triangles.size - 1,
+        passage.triangles.size - 1,
       )
     }
 
-    prove not links_at(blueprint, point, first, last)
+    prove not connects_at(blueprint, point, first, last)
   } else {
     prove every one in triangles {
-      every other in triangles { links_at(blueprint, point, one, other) }
+      every other in triangles { connects_at(blueprint, point, one, other) }
     } by {
       // From the one, back to the first, and out to the other.
-      links_itself(blueprint, point, one)
-      are_linked_alike(blueprint, point, one, first, one)
-      are_linked_alike(blueprint, point, one, first, other)
+      connects_to_itself(blueprint, point, one)
+      are_connected_alike(blueprint, point, one, first, one)
+      are_connected_alike(blueprint, point, one, first, other)
     }
   }
 }
