@@ -10,7 +10,7 @@ import ./walkable { is_walkable, never_leaves_floor }
 // pauses.
 pub type Rejection = broken_corridor | wrong_endpoints | wrong_links | off_floor | longer
 
-pub data Measures { length: Int, is_on_floor: Bool }
+pub data Measures { length: Int, is_walkable: Bool }
 
 pub data Choice {
   route: Route?,  // This is none if the new path was rejected, and the old one isn't safe either.
@@ -36,7 +36,7 @@ spec fn is_no_worse(route: Route, old_route: Route) -> Bool {
 }
 
 pub spec fn Measures.are_of(self, level: Level, route: Route) -> Bool {
-  @length == route.length() and @is_on_floor == is_walkable(level, route)
+  @length == route.length() and @is_walkable == is_walkable(level, route)
 }
 
 pub fn choose(level: Level, trip: Trip, old_route: Route, new_route: Route?) -> Choice {
@@ -81,7 +81,7 @@ pub fn choose(level: Level, trip: Trip, old_route: Route, new_route: Route?) -> 
       :wrong_endpoints
     } else if route.pause_moves() != old_route.pause_moves() {
       :wrong_links
-    } else if not measures.is_on_floor {
+    } else if not measures.is_walkable {
       :off_floor
     } else if measures.length > old_measures.length {
       :longer
@@ -92,7 +92,7 @@ pub fn choose(level: Level, trip: Trip, old_route: Route, new_route: Route?) -> 
     :broken_corridor
   }
 
-  is_old_safe = joins_ends(old_route, trip) and old_measures.is_on_floor
+  is_old_safe = joins_ends(old_route, trip) and old_measures.is_walkable
   route = if rejection is none { new_route } else if is_old_safe { old_route } else { none }
   Choice { route, rejection, old_measures, new_measures }
 }
@@ -108,13 +108,13 @@ pub fn weigh_direct(level: Level, trip: Trip, other: Route, take route: Route) -
   measures = measure(level, route)
   is_used = joins_ends(route, trip)
     and route.pause_moves() == other.pause_moves()
-    and measures.is_on_floor
+    and measures.is_walkable
     and measures.length <= other.length()
   Direct { route, measures, is_used }
 }
 
 fn measure(level: Level, route: Route) -> Measures {
-  Measures { length: route.length(), is_on_floor: floor_check.passes(level, route) }
+  Measures { length: route.length(), is_walkable: floor_check.passes(level, route) }
 }
 
 fn joins_ends(route: Route, trip: Trip) -> Bool {

@@ -53,6 +53,6 @@ test "a direct path is used if it's shorter or as long, and safe, and has the sa
 
 test "each path has its own length and its own floor check" {
   choice = choose(pit(), trip, walk([trip.from, at(0, 0), at(3, 0), trip.to]), by_way_of(1.5))
-  expect choice.old_measures == Measures { length: 6 * meter, is_on_floor: true }
-  expect choice.new_measures == Measures { length: 3 * meter, is_on_floor: false }
+  expect choice.old_measures == Measures { length: 6 * meter, is_walkable: true }
+  expect choice.new_measures == Measures { length: 3 * meter, is_walkable: false }
 }

@@ -67,5 +67,5 @@ fn slope_changes(
 fn role_of(corners: [Corner], i: Size) -> Role {
   [before, corner, after] =
     corners[i - 1..].first_items(3).map(it => it.point.flattened()) else return :fixed
-  if slopes.is_between(before, corner, after) { :slope } else { :fixed }
+  if slopes.is_straight_through(before, corner, after) { :slope } else { :fixed }
 }

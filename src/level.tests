@@ -45,10 +45,10 @@ test "a level with no floor is allowed" {
 test "flawed triangles are refused" {
   expect Level.build(Blueprint { ..square(), triangles: [[0, 1, 4]] }) fails :unknown_vertex(0, 4)
   expect Level.build(Blueprint { ..square(), triangles: [[0, 1, 2], [0, 1, 1]] }) fails :no_area(1)
-  expect Level.build(Blueprint { ..square(), triangles: [[0, 1, 2], [3, 1, 0]] }) fails :overlap(
-    0,
-    1,
-  )
+  expect Level.build(Blueprint {
+    ..square(),
+    triangles: [[0, 1, 2], [3, 1, 0]],
+  }) fails :same_side_of_edge(0, 1)
 }
 
 test "misplaced doors and ladders are refused" {

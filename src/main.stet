@@ -39,7 +39,7 @@ fn print_paths(level: Level, trips: [Trip], wants_direct: Bool, places: Places) 
     asked == places and last planner.plan(_, _, _, _) returned planned
   }
 
-  claim before report.line(_, _, shown) {
+  claim before report.json_line(_, _, shown) {
     shown.is_sound(level) and last round_path(_, _, _) returned shown
   }
 
@@ -48,7 +48,7 @@ fn print_paths(level: Level, trips: [Trip], wants_direct: Bool, places: Places) 
     outcome = planner.plan(level, edit finder, trip, wants_direct)
     if outcome.route() is none { all_have_paths = false }
     rounded = round_path(level, outcome, places)
-    io.write_stdout(report.line(level.blueprint, trip.name, rounded) + "\n")
+    io.write_stdout(report.json_line(level.blueprint, trip.name, rounded) + "\n")
   }
 
   all_have_paths

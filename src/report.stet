@@ -17,7 +17,7 @@ FloorCheck is Json {
   direct_path as "direct"
 }
 
-data Line is Json {
+data TripReport is Json {
   trip: Text,
   path: Text,
   reason: Text? = none,
@@ -57,14 +57,14 @@ spec fn show_measures(length: F64?, word: Text?, measures: Measures?) -> Bool {
   match measures {
     some(own) => length is some(number)
       and number.bits() == meters(own.length).bits()
-      and if own.is_on_floor { word == "passed" } else { word == "failed" }
+      and if own.is_walkable { word == "passed" } else { word == "failed" }
     none => length is none and word is none
   }
 }
 
 // Each path has its own length and verdict, and there's a reason unless the new path or the direct
 // one was chosen.
-spec fn Line.explains(self, outcome: Outcome) -> Bool {
+spec fn TripReport.explains(self, outcome: Outcome) -> Bool {
   match outcome {
     :impossible(obstacle) => @reason == obstacle.name
       and @old_length is none
@@ -87,7 +87,7 @@ spec fn Line.explains(self, outcome: Outcome) -> Bool {
   }
 }
 
-spec fn Line.shows(self, blueprint: Blueprint, trip: Str, outcome: Outcome) -> Bool {
+spec fn TripReport.shows(self, blueprint: Blueprint, trip: Str, outcome: Outcome) -> Bool {
   @trip == trip
     and @explains(outcome)
     and if outcome is :compared(_, some(direct)) and direct.is_used {
@@ -128,13 +128,13 @@ fn waypoints(blueprint: Blueprint, route: Route) -> List<Waypoint> {
 }
 
 fn verdict(measures: Measures) -> Text {
-  if measures.is_on_floor { "passed" } else { "failed" }
+  if measures.is_walkable { "passed" } else { "failed" }
 }
 
-fn comparison(blueprint: Blueprint, trip: Str, choice: Choice, direct: Direct?) -> Line {
+fn comparison(blueprint: Blueprint, trip: Str, choice: Choice, direct: Direct?) -> TripReport {
   is_direct = direct is some(own) and own.is_used
   chosen = if is_direct { direct?.route } else { choice.route }
-  Line {
+  TripReport {
     trip,
     path: if is_direct {
       "direct"
@@ -164,20 +164,20 @@ fn comparison(blueprint: Blueprint, trip: Str, choice: Choice, direct: Direct?) 
   }
 }
 
-fn line_of(blueprint: Blueprint, trip: Str, outcome: Outcome) -> Line {
+fn report_of(blueprint: Blueprint, trip: Str, outcome: Outcome) -> TripReport {
   claim result.shows(blueprint, trip, outcome)
 
   match outcome {
-    :impossible(obstacle) => Line { trip, path: "none", reason: obstacle.name }
+    :impossible(obstacle) => TripReport { trip, path: "none", reason: obstacle.name }
     :compared(choice, direct) => comparison(blueprint, trip, choice, direct)
   }
 }
 
-pub fn line(blueprint: Blueprint, trip: Str, outcome: Outcome) -> Text {
+pub fn json_line(blueprint: Blueprint, trip: Str, outcome: Outcome) -> Text {
   // It's one line of JSON, with the trip's name, which path was chosen and why, each path's length
   // and verdict, and the chosen one's waypoints.
-  claim line_of(blueprint, trip, outcome).shows(blueprint, trip, outcome)
-    and json.spells(result, line_of(blueprint, trip, outcome))
+  claim report_of(blueprint, trip, outcome).shows(blueprint, trip, outcome)
+    and json.spells(result, report_of(blueprint, trip, outcome))
 
-  json.encode(line_of(blueprint, trip, outcome))
+  json.encode(report_of(blueprint, trip, outcome))
 }

@@ -1,9 +1,9 @@
 import ./samples { at, grid, walk }
 
-const on_floor = Measures { length: 20_000, is_on_floor: true }
-const off_floor = Measures { length: 15_001, is_on_floor: false }
+const on_floor = Measures { length: 20_000, is_walkable: true }
+const off_floor = Measures { length: 15_001, is_walkable: false }
 
-fn line_for(choice: Choice) -> Text { line(grid(["."]), "t", :compared(choice, none)) }
+fn line_for(choice: Choice) -> Text { json_line(grid(["."]), "t", :compared(choice, none)) }
 
 test "a line says when the old path was kept, and why" {
   route = walk([at(0, 0), at(0.0005, -99999.9995, 100000)])

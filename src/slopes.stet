@@ -19,9 +19,9 @@ pub fn drape(corners: [Corner], portals: [Portal], creases: [Bool]) -> List<Poin
   for i in 1..corners.size {
     (from, to) = (corners[i - 1], corners[i])
     is_rounded = creases[from.portals_passed..to.portals_passed].has(true)
-    line = Line { from: from.point, to: to.point, is_rounded }
+    way = Straightaway { from: from.point, to: to.point, is_rounded }
     for crossed in from.portals_passed..to.portals_passed {
-      if line.waypoint_on(portals[crossed], creases[crossed]) is some(point) {
+      if way.waypoint_on(portals[crossed], creases[crossed]) is some(point) {
         extend(edit points, point)
       }
     }
@@ -33,10 +33,10 @@ pub fn drape(corners: [Corner], portals: [Portal], creases: [Bool]) -> List<Poin
 }
 
 // The way from one corner to the next. If it crosses a crease, its waypoint there is rounded.
-data Line { from: Point, to: Point, is_rounded: Bool }
+data Straightaway { from: Point, to: Point, is_rounded: Bool }
 
 // Whether the line meets this end of a portal, or comes so near that rounding could move it over.
-fn Line.touches(self, vertex: Point) -> Bool {
+fn Straightaway.touches(self, vertex: Point) -> Bool {
   gap = leftness(@from, @to, vertex).abs()
   (x, y) = (@to.x - @from.x, @to.y - @from.y)
   is_near = gap <= x.abs() + y.abs()  // It's a unit away at most, along each axis.
@@ -44,7 +44,7 @@ fn Line.touches(self, vertex: Point) -> Bool {
   gap == 0 or (@is_rounded and is_near and is_alongside)
 }
 
-fn Line.waypoint_on(self, portal: Portal, is_crease: Bool) -> Point? {
+fn Straightaway.waypoint_on(self, portal: Portal, is_crease: Bool) -> Point? {
   Portal { left, right } = portal
 
   // A vertex that's touched is a waypoint, so that rounding at a crease can't move the line over
@@ -57,7 +57,7 @@ fn Line.waypoint_on(self, portal: Portal, is_crease: Bool) -> Point? {
   }
 }
 
-fn Line.crossing(self, portal: Portal) -> Point {
+fn Straightaway.crossing(self, portal: Portal) -> Point {
   Portal { left, right } = portal
   left_gap = leftness(@from, @to, left).abs()
   right_gap = leftness(@from, @to, right).abs()
@@ -76,14 +76,16 @@ fn divide(first: Int, second: Int, first_share: Int, second_share: Int) -> Int {
 
 // Adds a point, in place of the last one if the path goes straight through that.
 fn extend(edit points: List<Point>, point: Point) {
-  if points.size >= 2 and is_between(points[points.size - 2], points[points.size - 1], point) {
+  if points.size >= 2
+      and is_straight_through(points[points.size - 2], points[points.size - 1], point) {
     _ = points.pop()
   }
 
   points.push(point)
 }
 
-pub fn is_between(from: Point, middle: Point, to: Point) -> Bool {
+// Whether the way from `from` to `to` goes through `middle` without a turn.
+pub fn is_straight_through(from: Point, middle: Point, to: Point) -> Bool {
   (x1, y1, z1) = (middle.x - from.x, middle.y - from.y, middle.z - from.z)
   (x2, y2, z2) = (to.x - middle.x, to.y - middle.y, to.z - middle.z)
   is_in_line = x1 * y2 == y1 * x2 and y1 * z2 == z1 * y2 and z1 * x2 == x1 * z2

@@ -21,11 +21,11 @@ test "a vertex within 0.1 mm is a waypoint, but only if the line crosses a creas
 }
 
 test "a line doesn't go back to a vertex that's behind it, or on to one that's beyond it" {
-  line = Line { from: at(0, 0), to: at(2, 0), is_rounded: true }
+  way = Straightaway { from: at(0, 0), to: at(2, 0), is_rounded: true }
   portal = each(
     Portal { left: at(-1, 0.0001), right: at(21, -0.001) },
     Portal { left: at(3, 0.0001), right: at(-19, -0.001) },
   )
 
-  expect line.waypoint_on(portal, true) == at(1, 0)
+  expect way.waypoint_on(portal, true) == at(1, 0)
 }

@@ -13,19 +13,19 @@ pub type Role =
 pub data Stop { point: Point, role: Role }
 
 // A character starts at the first stop on one of `starts`, and has to end on one of `goals`.
-data Stretch { starts: [Size], stops: List<Stop>, goals: [Size] }
+data Itinerary { starts: [Size], stops: List<Stop>, goals: [Size] }
 
 // The first and last stops have to be fixed. A stop only goes if the rest can then be walked.
 pub fn thin(level: Level, starts: [Size], take stops: List<Stop>, goals: [Size]) -> List<Point> {
-  var stretch = Stretch { starts, stops, goals }
+  var itinerary = Itinerary { starts, stops, goals }
 
   // Bumps can hold each other in place, and yet all go at once.
-  _ = stretch.leap(level, count_between_fixed)
+  _ = itinerary.leap(level, count_between_fixed)
 
   // Touched vertices go first, so that none is kept in place of a change of slope that's near it.
-  while stretch.leap(level, ahead => if ahead[1].role == :touched { 1 } else { 0 }) {}
-  while stretch.leap(level, ahead => if ahead[1].role != :fixed { 1 } else { 0 }) {}
-  stretch.stops.map(stop => stop.point)
+  while itinerary.leap(level, ahead => if ahead[1].role == :touched { 1 } else { 0 }) {}
+  while itinerary.leap(level, ahead => if ahead[1].role != :fixed { 1 } else { 0 }) {}
+  itinerary.stops.map(stop => stop.point)
 }
 
 fn count_between_fixed(ahead: [Stop]) -> Size {
@@ -37,7 +37,7 @@ fn count_between_fixed(ahead: [Stop]) -> Size {
 // try to leave out. Returns whether any were.
 //
 // A line that has just grown isn't tried again until the next pass, so a pass takes linear time.
-fn Stretch.leap(edit self, level: Level, to_skip: fn([Stop]) -> Size) -> Bool {
+fn Itinerary.leap(edit self, level: Level, to_skip: fn([Stop]) -> Size) -> Bool {
   last = @stops.size - 1
   skips = List.filled_by(last, at => to_skip(@stops[at..]))
   if skips.all(skip => skip == 0) { return false }
@@ -61,13 +61,13 @@ fn Stretch.leap(edit self, level: Level, to_skip: fn([Stop]) -> Size) -> Bool {
   @stops.size <= last
 }
 
-fn Stretch.line(self, from: Size, to: Size) -> Line {
+fn Itinerary.line(self, from: Size, to: Size) -> Line {
   Line { from: @stops[from].point, to: @stops[to].point }
 }
 
 // Returns for each stop the triangles from which the rest can be walked. It isn't enough to get to
 // a stop, since a shortcut can land on the wrong side of a wall, or on the wrong floor.
-fn Stretch.footings_to_goal(self, level: Level) -> List<List<Size>> {
+fn Itinerary.footings_to_goal(self, level: Level) -> List<List<Size>> {
   var footings: List<List<Size>> = [copy @goals]
   for at in reverse 1..@stops.size {
     footings.push(follow_line(level, footings[footings.size - 1], @line(at, at - 1)))

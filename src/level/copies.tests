@@ -45,8 +45,11 @@ test "a copy of a triangle is refused after every other flaw in the triangles an
   expect Level.build(twice) fails :drawn_twice(1, 2)
   expect Level.build(Blueprint { ..twice, doors: [door(0, 1)] }) fails :misplaced_door(0)
 
-  (last, flaw): ([Size; 3], Flaw) =
-    each(([0, 1, 9], :unknown_vertex(3, 9)), ([0, 1, 1], :no_area(3)), ([1, 2, 0], :overlap(0, 3)))
+  (last, flaw): ([Size; 3], Flaw) = each(
+    ([0, 1, 9], :unknown_vertex(3, 9)),
+    ([0, 1, 1], :no_area(3)),
+    ([1, 2, 0], :same_side_of_edge(0, 3)),
+  )
   twice.triangles.push(last)
   expect verdict(twice) == "{flaw}"
 }

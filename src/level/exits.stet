@@ -63,7 +63,7 @@ pub fn find_exits(blueprint: Blueprint, corners: [[Size; 3]]) -> List<List<Exit>
   proved require corners.size == blueprint.triangles.size
   proved require every number, three in corners { is_turned(blueprint, number, three) }
   claim if fails flaw {
-    flaw is :overlap(_, _) | :misplaced_door(_) | :shared_doorway(_, _)
+    flaw is :same_side_of_edge(_, _) | :misplaced_door(_) | :shared_doorway(_, _)
   }
 
   claim if succeeds {
@@ -100,7 +100,7 @@ pub fn find_exits(blueprint: Blueprint, corners: [[Size; 3]]) -> List<List<Exit>
 
 fn owners_of_sides(corners: [[Size; 3]]) -> Map<(Size, Size), Size> {
   claim if succeeds { are_owners(corners, result) }
-  claim if fails flaw { flaw is :overlap(_, _) }
+  claim if fails flaw { flaw is :same_side_of_edge(_, _) }
 
   var owners = Map<(Size, Size), Size>()
   for triangle, three in corners {
@@ -114,7 +114,7 @@ fn owners_of_sides(corners: [[Size; 3]]) -> Map<(Size, Size), Size> {
         owner <= triangle and has_side(corners[owner], known)
       }
 
-      if owners.get(side) is some(first) { fail Flaw.overlap(first, triangle) }
+      if owners.get(side) is some(first) { fail Flaw.same_side_of_edge(first, triangle) }
       owners[side] = triangle
     }
   }

@@ -4,7 +4,7 @@
 pub type Flaw =
   | unknown_vertex(triangle: Size, vertex: Size)
   | no_area(triangle: Size)
-  | overlap(first: Size, second: Size)
+  | same_side_of_edge(first: Size, second: Size)
   | misplaced_door(door: Size)
   | shared_doorway(first: Size, second: Size)
   | drawn_twice(first: Size, second: Size)
@@ -16,7 +16,7 @@ Flaw is Shown {
     match self {
       :unknown_vertex(triangle, vertex) => "triangles[{triangle}]: there's no vertex {vertex}"
       :no_area(triangle) => "triangles[{triangle}]: it has no area when seen from above"
-      :overlap(first, second) =>
+      :same_side_of_edge(first, second) =>
         "triangles[{second}]: it's on the same side of an edge as triangles[{first}]"
       :misplaced_door(door) => "doors[{door}]: it isn't on an edge that two triangles share"
       :shared_doorway(first, second) => "doors[{second}]: it's on the same edge as doors[{first}]"
