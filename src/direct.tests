@@ -1,8 +1,9 @@
 import random
+import ./corridor { Corridor }
 import ./floor_model
 import ./geometry { leftness }
 import ./level/blueprint { Blueprint, Door }
-import ./old_module { Corridor }
+import ./old_module { Answer }
 import ./old_paths { corridor_for, step }
 import ./route { Leg, Route }
 import ./samples {
@@ -52,20 +53,21 @@ test "a door is used in the old path's direction, even if that's the long way" {
   )
 
   (door, end) = (Leg { to: at(1, 1.5), move: :door(0) }, Leg { to: at(0.8, 1.2), move: :walk })
-  corridor = Corridor {
+  answer = Answer {
     start: at(0.5, 1.2),
     first_triangle: 4,
     steps: steps + [door, end].map(leg => step(leg.to, 4, leg.move)),
   }
 
-  expect straighten(level, corridor, :direct)?.legs
-    == walk([corridor.start, at(1, 2), door.to]).legs + [door, end]
+  expect straighten(level, Corridor.of(answer), :direct)?.legs
+    == walk([answer.start, at(1, 2), door.to]).legs + [door, end]
 }
 
 test "a broken corridor gives no direct path" {
   level = Level.build(grid(["..."]))
-  corridor = corridor_for(level, at(0.1, 0.9), at(2.9, 0.1)) else panic("the hall is connected")
-  expect straighten(level, Corridor { ..corridor, first_triangle: each(4, 99) }, :direct) is none
+  var corridor = corridor_for(level, at(0.1, 0.9), at(2.9, 0.1)) else panic("the hall is connected")
+  corridor.stretches[0][0] = each(4, 99)
+  expect straighten(level, corridor, :direct) is none
 }
 
 // One stretch of an old path, with the triangles that a character may be on at its two ends.
@@ -78,12 +80,12 @@ data OldStretch {
 }
 
 fn old_stretches(blueprint: Blueprint, corridor: Corridor) -> List<OldStretch> {
-  var all = List<OldStretch>(), from = corridor.start, to = from
+  var all = List<OldStretch>(), from = corridor.old_route.start, to = from
   var starts = floor_model.triangles_at(blueprint, from)
-  var triangles: List<Size> = [corridor.first_triangle]
-  for step in corridor.steps {
-    if step.leg.move != :walk {
-      is_door = step.leg.move is :door(_)
+  for leg in corridor.old_route.legs {
+    if leg.move != :walk {
+      (triangles, next) = (corridor.stretches[all.size], corridor.stretches[all.size + 1])
+      is_door = leg.move is :door(_)
       goals = if is_door {
         copy triangles.last_items(1)
       } else {
@@ -91,16 +93,14 @@ fn old_stretches(blueprint: Blueprint, corridor: Corridor) -> List<OldStretch> {
       }
 
       all.push(OldStretch { from, starts, triangles, to, goals })
-      from = step.leg.to
-      starts = if is_door { [step.triangle] } else { floor_model.triangles_at(blueprint, from) }
-      triangles = []
+      from = leg.to
+      starts = if is_door { [next[0]] } else { floor_model.triangles_at(blueprint, from) }
     }
 
-    triangles.extend([step.triangle] + step.onward)
-    triangles.dedup()
-    to = step.leg.to
+    to = leg.to
   }
 
+  triangles = corridor.stretches[all.size]
   all + [OldStretch { from, starts, triangles, to, goals: floor_model.triangles_at(blueprint, to) }]
 }
 

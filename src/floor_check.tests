@@ -100,8 +100,8 @@ test "every old path passes the floor check" (seed: u32, terrain: Terrain, layou
   World { level, trips } = World(seed, terrain, layout)
   var finder = finder_for(level)
   for (from, to) in trips {
-    if finder.find(spot(level, from), spot(level, to)) is some(corridor) {
-      expect passes(level, corridor.old_route())
+    if finder.find(spot(level, from), spot(level, to)) is some(answer) {
+      expect passes(level, answer.route())
     }
   }
 }

@@ -75,19 +75,19 @@ static void old_module_free_Finder(Finder *self) {
   free(self);
 }
 
-static CorridorOrNone old_module_Finder_find(Finder *self, Spot start, Spot goal) {
+static AnswerOrNone old_module_Finder_find(Finder *self, Spot start, Spot goal) {
   NavSpot from = nav_spot(start), to = nav_spot(goal);
   const NavStep *steps;
   size_t count = nav_find(self->mesh, from, to, &steps);
   free_spot(from);
   free_spot(to);
-  if (count == 0) return (CorridorOrNone){.is_some = false};
+  if (count == 0) return (AnswerOrNone){.is_some = false};
 
-  Corridor corridor = {.start = from_nav_point(steps[0].to), .first_triangle = steps[0].triangle};
+  Answer answer = {.start = from_nav_point(steps[0].to), .first_triangle = steps[0].triangle};
   for (size_t i = 1; i < count; i++) {
     Leg leg = {from_nav_point(steps[i].to), move_of(steps[i])};
-    stet_push(&corridor.steps, (Step){.leg = leg, .triangle = steps[i].triangle});
+    stet_push(&answer.steps, (Step){.leg = leg, .triangle = steps[i].triangle});
   }
 
-  return (CorridorOrNone){true, corridor};
+  return (AnswerOrNone){true, answer};
 }

@@ -14,15 +14,11 @@ pub spec fn Spot.is_at(self, level: Level, point: Point) -> Bool {
 
 pub data LadderEnds { bottom: Spot, top: Spot }
 
-// A leg of the old path, and the triangle that the character is in after it.
-pub data Step {
-  leg: Leg,
-  triangle: Size,
-  onward: List<Size> = [],  // Where a climb was left out, it then steps across these on the spot.
-}
+// A leg of the way, and the triangle that the character is in after it.
+pub data Step { leg: Leg, triangle: Size }
 
-// The old path, and the triangles that it goes through.
-pub data Corridor { start: Point, first_triangle: Size, steps: List<Step> }
+// The way that the module found. The rest of the program reads it as a Corridor.
+pub data Answer { start: Point, first_triangle: Size, steps: List<Step> }
 
 pub foreign type Finder
 
@@ -38,7 +34,7 @@ pub port OldModule {
     require every corner in corners { corner < vertices.size }
 
   // Returns none if there's no way from the start to the goal.
-  Finder.find(edit self, start: Spot, goal: Spot) -> Corridor?
+  Finder.find(edit self, start: Spot, goal: Spot) -> Answer?
 }
 
 pub fn finder_for(level: Level) -> Finder {
@@ -58,6 +54,4 @@ pub fn spot(level: Level, point: Point) -> Spot {
   Spot { point, triangles: level.triangles_under(point) }
 }
 
-pub fn Corridor.old_route(self) -> Route {
-  Route { start: @start, legs: @steps.map(step => step.leg) }
-}
+pub fn Answer.route(self) -> Route { Route { start: @start, legs: @steps.map(step => step.leg) } }

@@ -28,7 +28,7 @@ const upstairs = Spot { point: at_units(30, 2, 30), triangles: [4] }
 
 test "the path joins the midpoints of the shared edges" {
   var finder = hall([], [])
-  expect finder.find(west, east) == Corridor {
+  expect finder.find(west, east) == Answer {
     start: west.point,
     first_triangle: 0,
     steps: [
@@ -55,8 +55,8 @@ test "a start on an edge leaves by whichever side is nearer to the goal" {
 
 test "the path pauses in the middle of a door" {
   var finder = hall([0, 3, 4, 1], [])
-  corridor = finder.find(west, east) else panic("the hall is connected")
-  expect corridor.steps[1..3] == [step(at_units(20, 10), 1), step(at_units(20, 10), 2, :door(1))]
+  answer = finder.find(west, east) else panic("the hall is connected")
+  expect answer.steps[1..3] == [step(at_units(20, 10), 1), step(at_units(20, 10), 2, :door(1))]
 }
 
 test "a ladder is climbed both ways, and without it there's no way up" {
@@ -91,7 +91,7 @@ fn pause_moves_between(
   Blueprint { vertices, triangles, doors, .. } = level.blueprint
   corners = triangles.flat_map(three => copy three[..])
   var finder = Finder.open(vertices, corners, doors[0].posts, ladders)
-  (try finder.find(spot(level, from), spot(level, to))).old_route().pause_moves()
+  (try finder.find(spot(level, from), spot(level, to))).route().pause_moves()
 }
 
 // By way of the door's middle is just as far, and rounding once made it seem the shorter way.
@@ -183,8 +183,8 @@ test "the old path is the shortest by midpoints, if there is one" (
     found = finder.find(spot(level, start), spot(level, goal))
     shortest = shortest_by_midpoints(level, spot(level, start), spot(level, goal))
     expect (found is none) == (shortest is none)
-    if found is some(corridor) and shortest is some(length) {
-      route = corridor.old_route()
+    if found is some(answer) and shortest is some(length) {
+      route = answer.route()
       expect route.start == start and route.end() == goal
       expect (F64(route.length()) - length).abs() < 0.501  // A route's length is rounded.
     }

@@ -1,9 +1,10 @@
 // Takes one trip from its endpoints to a path.
 import ./choice { Choice, Direct, choose, is_safe, weigh_direct }
 import ./climbs { never_climbs_back }
+import ./corridor { Corridor }
 import ./input { Trip }
 import ./level { Level }
-import ./old_module { Corridor, Finder, spot }
+import ./old_module { Answer, Finder, spot }
 import ./round_trips { without_round_trips }
 import ./route { Route, pauses_in }
 import ./straighten { straighten }
@@ -54,8 +55,8 @@ pub fn Outcome.with_route(self, route: Route) -> Outcome {
 }
 
 // The old path is the one that the C module found, less any climb that comes straight back.
-fn old_corridor(level: Level, found: Corridor?) -> Corridor? {
-  without_round_trips(level, try found)
+fn old_corridor(level: Level, found: Answer?) -> Corridor? {
+  without_round_trips(level, Corridor.of(try found))
 }
 
 // The finder has to be one that was made for this level.
@@ -88,30 +89,28 @@ pub fn plan(level: Level, edit finder: Finder, trip: Trip, wants_direct: Bool) -
 
   // No trip loses its path because a climb was left out.
   claim every Finder.find(_, _, _) returned found {
-    if found is some(corridor) and is_safe(level, trip, corridor.old_route()) {
-      result.route() is not none
-    }
+    if found is some(answer) and is_safe(level, trip, answer.route()) { result.route() is not none }
   }
 
   // Rules 3 and 4, against the old path.
   claim every Finder.find(_, _, _) returned found {
     if old_corridor(level, found) is some(corridor) and result.route() is some(route) {
-      pauses_in(route.legs) == pauses_in(corridor.old_route().legs)
-        and route.length() <= corridor.old_route().length()
+      pauses_in(route.legs) == pauses_in(corridor.old_route.legs)
+        and route.length() <= corridor.old_route.length()
     }
   }
 
   // Rule 5. If the old path is safe, the trip gets a path. Without --direct it's the new one,
   // unless that's longer or can't be walked.
   claim every Finder.find(_, _, _) returned found {
-    if old_corridor(level, found) is some(corridor) and is_safe(level, trip, corridor.old_route()) {
+    if old_corridor(level, found) is some(corridor) and is_safe(level, trip, corridor.old_route) {
       result.usual_route()
         == if straighten(level, corridor) is some(new_route)
             and is_walkable(level, new_route)
-            and new_route.length() <= corridor.old_route().length() {
+            and new_route.length() <= corridor.old_route.length() {
               new_route
             } else {
-              corridor.old_route()
+              corridor.old_route
             }
     }
   }
@@ -141,7 +140,7 @@ pub fn plan(level: Level, edit finder: Finder, trip: Trip, wants_direct: Bool) -
   claim every Finder.find(_, _, _) returned found {
     if old_corridor(level, found) is some(corridor) {
       result is :compared(choice, direct)
-        and choice == choose(level, trip, corridor.old_route(), straighten(level, corridor))
+        and choice == choose(level, trip, corridor.old_route, straighten(level, corridor))
         and if wants_direct
             and choice.route is some(usual)
             and straighten(level, corridor, :direct) is some(direct_route) {
@@ -158,7 +157,7 @@ pub fn plan(level: Level, edit finder: Finder, trip: Trip, wants_direct: Bool) -
   if goal.triangles.is_empty() { return :impossible(:end_off_floor) }
 
   corridor = old_corridor(level, finder.find(start, goal)) else return :impossible(:unreachable)
-  choice = choose(level, trip, corridor.old_route(), straighten(level, corridor))
+  choice = choose(level, trip, corridor.old_route, straighten(level, corridor))
   direct = if wants_direct and choice.route is some(usual) {
     straighten(level, corridor, :direct).map(route => weigh_direct(level, trip, usual, route))
   } else {

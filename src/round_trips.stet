@@ -1,9 +1,9 @@
 // Leaves out each climb that comes straight back to where it began. The old search only changes
 // triangles in the middle of an edge or by a ladder, so it can take such a climb as a short cut.
 import ./climbs { climb_is_left_out, climbs_back, keeps_up_with, leg_is_kept, never_climbs_back }
+import ./corridor { Corridor }
 import ./geometry { Point }
 import ./level { Level }
-import ./old_module { Corridor, Step }
 import ./route { Leg, Route, pauses_in }
 import ./walkable { is_walkable }
 
@@ -13,50 +13,61 @@ spec fn doors_in(legs: [Leg]) -> [Leg] { legs.filter(leg => leg.move is :door(_)
 
 pub fn without_round_trips(level: Level, found: Corridor) -> Corridor {
   // Rule 3. No such climb is left, and no trip loses its path.
-  claim never_climbs_back(level, result.old_route().legs)
-  claim if is_walkable(level, found.old_route()) {
-    is_walkable(level, result.old_route())
-      and result.old_route().runs_between(found.start, found.old_route().end())
+  claim never_climbs_back(level, result.old_route.legs)
+  claim if is_walkable(level, found.old_route) {
+    is_walkable(level, result.old_route)
+      and result.old_route.runs_between(found.old_route.start, found.old_route.end())
   }
 
   // Every door stays, and a trip that makes no such climb keeps its corridor.
-  claim doors_in(result.old_route().legs) == doors_in(found.old_route().legs)
-  claim if never_climbs_back(level, found.old_route().legs) { result == found }
+  claim doors_in(result.old_route.legs) == doors_in(found.old_route.legs)
+  claim if never_climbs_back(level, found.old_route.legs) { result == found }
 
-  var kept = Corridor { start: found.start, first_triangle: found.first_triangle, steps: [] }
-  var pauses = List<Size>()  // These are positions among the steps that are kept.
-  spec whole = found.old_route()
-  for i, step in found.steps {
-    invariant kept.start == found.start and kept.first_triangle == found.first_triangle
-    invariant are_pauses_of(kept.old_route().legs, pauses)
-    invariant never_climbs_back(level, kept.old_route().legs)
-    invariant doors_in(kept.old_route().legs) == doors_in(whole.legs[..i])
-    invariant keeps_up_with(level, kept.old_route(), whole, i)
-    invariant if never_climbs_back(level, whole.legs) { kept.steps == found.steps[..i] }
+  whole = found.old_route
+  var kept = Route { start: whole.start, legs: [] }
+  var stretches: List<List<Size>> = [found.stretches[0]]
+  var pauses = List<Size>()  // These are positions among the legs that are kept.
+  var stretch = 0            // This is the number of the latest stretch of `found`.
+  for i, leg in whole.legs {
+    invariant kept.start == whole.start and are_pauses_of(kept.legs, pauses)
+    invariant never_climbs_back(level, kept.legs)
+    invariant doors_in(kept.legs) == doors_in(whole.legs[..i])
+    invariant keeps_up_with(level, kept, whole, i)
+    invariant stretch == whole.legs[..i].count(done => done.move != :walk)
+    invariant if never_climbs_back(level, whole.legs) {
+      kept.legs == whole.legs[..i] and stretches == found.stretches[..stretch + 1]
+    }
 
-    spec before = kept.old_route()
-    proof next_leg_decides(level, before.legs, pauses, step.leg)
+    spec before = kept
+    proof next_leg_decides(level, before.legs, pauses, leg)
     proof holds_for_start(level, whole.legs, i + 1)
-    if pauses.last() is some(up) and is_way_back(level, kept.steps[up].leg, step.leg) {
+    if leg.move != :walk { stretch += 1 }
+    if pauses.last() is some(up) and is_way_back(level, kept.legs[up], leg) {
       pauses.pop()
-      kept.steps.truncate(up)
-      edit arrival = kept.steps[up - 1]
-      if arrival.leg.move != :walk { panic("the old module walks up to every ladder") }
-      arrival.onward = way_across(level, step.leg.to, arrival.triangle, step.triangle)
-      prove kept.old_route().legs == before.legs[..up]
+      kept.legs.truncate(up)
+      if kept.legs[up - 1].move != :walk { panic("the old module walks up to every ladder") }
+
+      // The stretch at the ladder's far end goes, and those on either side of it become one.
+      stretches.pop()
+      join_at(level, leg.to, edit stretches[stretches.size - 1], found.stretches[stretch])
+      prove kept.legs == before.legs[..up]
       prove doors_in(before.legs[up..]).size == 0
       prove before.legs == before.legs[..up] + before.legs[up..]
       proof holds_for_start(level, before.legs, up)
-      proof climb_is_left_out(level, before, kept.old_route(), whole, i)
+      proof climb_is_left_out(level, before, kept, whole, i)
     } else {
-      if step.leg.move != :walk { pauses.push(kept.steps.size) }
-      kept.steps.push(step)
-      prove kept.old_route().legs == before.legs + [step.leg]
-      proof leg_is_kept(level, before, kept.old_route(), whole, i)
+      if leg.move != :walk {
+        pauses.push(kept.legs.size)
+        stretches.push(found.stretches[stretch])
+      }
+
+      kept.legs.push(leg)
+      prove kept.legs == before.legs + [leg]
+      proof leg_is_kept(level, before, kept, whole, i)
     }
   }
 
-  kept
+  Corridor { old_route: kept, stretches }
 }
 
 fn is_way_back(level: Level, first: Leg, second: Leg) -> Bool {
@@ -68,6 +79,12 @@ fn is_way_back(level: Level, first: Leg, second: Leg) -> Bool {
       and level.blueprint.ladders.get(number) is some(ladder)
       and ends.has((ladder.bottom, ladder.top))
   })
+}
+
+// Adds the triangles of the next stretch, which begins at the ladder's end where this one stops.
+fn join_at(level: Level, end: Point, edit triangles: List<Size>, next: [Size]) {
+  triangles.append(way_across(level, end, triangles[triangles.size - 1], next[0]))
+  triangles.extend(next[1..])
 }
 
 // Returns the fewest triangles that lead from `first` to `last` without leaving a ladder's end, and

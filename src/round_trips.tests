@@ -1,5 +1,5 @@
 import ./level/blueprint { Blueprint, Door, Ladder }
-import ./old_module { finder_for, spot }
+import ./old_module { Answer, Step, finder_for, spot }
 import ./old_paths { step }
 import ./route { Route }
 import ./samples { Layout, Terrain, World, at, grid, walk }
@@ -30,11 +30,8 @@ fn yard(doors: [Door] = []) -> Level {
 
 // It walks from triangle 0 to the foot, takes these steps, and walks on in triangle 4.
 fn across_yard(climbs: [Step]) -> Corridor {
-  Corridor {
-    start: at(0.5, 0.25),
-    first_triangle: 0,
-    steps: [step(foot, 0)] + climbs + [step(at(0.25, 1.125), 4)],
-  }
+  steps = [step(foot, 0)] + climbs + [step(at(0.25, 1.125), 4)]
+  Corridor.of(Answer { start: at(0.5, 0.25), first_triangle: 0, steps })
 }
 
 fn up_and_back(down: Size = 0) -> List<Step> {
@@ -46,20 +43,20 @@ test "a climb that comes back is left out, by the same ladder or a copy, and so 
   climbs = each(up_and_back(), up_and_back(1), up_and_back()[..1] + higher[..] + up_and_back()[1..])
   (start, end) = (at(0.5, 0.25), at(0.25, 1.125))
   corridor = without_round_trips(yard(), across_yard(climbs))
-  expect corridor.old_route() == walk([start, foot, end])
+  expect corridor.old_route == walk([start, foot, end])
   expect straighten(yard(), corridor, each(Style.all)) == walk([start, end])
 }
 
 test "two ladders in a row stay if the second goes on" {
   steps = [step(foot, 0), step(loft, 8, :ladder(0)), step(loft, 8), step(attic, 9, :ladder(2))]
-  corridor = Corridor { start: at(0.5, 0.25), first_triangle: 0, steps }
+  corridor = Corridor.of(Answer { start: at(0.5, 0.25), first_triangle: 0, steps })
   expect without_round_trips(yard(), corridor) == corridor
 }
 
 test "a path that climbed at a door's post goes around the post" {
   level = yard([Door { name: "gate", posts: [3, 4] }])
   corridor = without_round_trips(level, across_yard(up_and_back()))
-  expect corridor.steps[0].onward == [3, 6, 7, 4]
+  expect corridor.stretches == [[0, 3, 6, 7, 4]]
   expect straighten(level, corridor, each(Style.all))
     == walk([at(0.5, 0.25), foot, at(0.25, 1.125)])
 }
@@ -68,8 +65,8 @@ test "a path that climbed at a door's post goes around the post" {
 test "the way across may go back over the edge that the old path has just crossed" {
   (start, end) = (at(0.25, 0.375), at(0.25, 1.125))
   steps = [step(at(0.5, 0.5), 0), step(foot, 0)] + up_and_back() + [step(end, 4)]
-  corridor = without_round_trips(yard(), Corridor { start, first_triangle: 1, steps })
-  expect corridor.old_route() == walk([start, at(0.5, 0.5), foot, end])
+  corridor = without_round_trips(yard(), Corridor.of(Answer { start, first_triangle: 1, steps }))
+  expect corridor.old_route == walk([start, at(0.5, 0.5), foot, end])
   expect straighten(yard(), corridor, each(Style.all)) == walk([start, end])
 }
 
@@ -96,9 +93,9 @@ test "the old path loses just its climbs that come back, and any other corridor 
   World { level, trips } = World(seed, terrain, Layout { ..layout, has_shelves: true })
   var finder = finder_for(level)
   for (from, to) in trips {
-    found = finder.find(spot(level, from), spot(level, to)) else continue
+    found = Corridor.of(finder.find(spot(level, from), spot(level, to)) else continue)
     corridor = without_round_trips(level, found)
-    expect corridor.old_route() == route_of_model(found.old_route())
-    if corridor.steps.size == found.steps.size { expect corridor == found }
+    expect corridor.old_route == route_of_model(found.old_route)
+    if corridor.old_route.legs.size == found.old_route.legs.size { expect corridor == found }
   }
 }

@@ -1,11 +1,12 @@
-// Makes the new path, or the direct one, from the old module's corridor. The string is pinned
+// Makes the new path, or the direct one, from the old path's corridor. The string is pinned
 // wherever the old path uses a door or a ladder, and each stretch between them is pulled taut by
 // itself.
+import ./corridor { Corridor }
 import ./direct
 import ./funnel { portals_along, pull_taut }
 import ./geometry { Point }
 import ./level { Level }
-import ./old_module { Corridor, Spot, spot }
+import ./old_module { Spot, spot }
 import ./route { Leg, Route, pauses_in }
 import ./slopes
 
@@ -16,30 +17,29 @@ pub type Style = in_corridor | direct
 pub fn straighten(level: Level, corridor: Corridor, style: Style = :in_corridor) -> Route? {
   // Straightening moves neither end, and keeps every door and ladder in its order and its place.
   claim if result is some(route) {
-    route.start == corridor.start
-      and route.end() == corridor.old_route().end()
-      and pauses_in(route.legs) == pauses_in(corridor.old_route().legs)
+    route.start == corridor.old_route.start
+      and route.end() == corridor.old_route.end()
+      and pauses_in(route.legs) == pauses_in(corridor.old_route.legs)
   }
 
-  var route = Route { start: corridor.start, legs: [] }, position = corridor.start
+  Route { start, legs } = corridor.old_route
+  var route = Route { start, legs: [] }, position = start
+  var stretch = Stretch { triangles: corridor.stretches[0] }, pause_count = 0
+  for i, leg in legs {
+    invariant route.start == start
+    invariant position == if i == 0 { start } else { legs[i - 1].to }
+    invariant pauses_in(route.legs) == pauses_in(legs[..i])
 
-  // This has been walked since the last pin.
-  var stretch = Stretch { triangles: [corridor.first_triangle] }
-  for i, step in corridor.steps {
-    invariant route.start == corridor.start
-    invariant position == if i == 0 { corridor.start } else { corridor.steps[i - 1].leg.to }
-    invariant pauses_in(route.legs) == pauses_in(corridor.steps[..i].map(done => done.leg))
-
-    if step.leg.move != :walk {
-      stretch.ends_at_door = step.leg.move is :door(_)
+    if leg.move != :walk {
+      is_door = leg.move is :door(_)
+      stretch.ends_at_door = is_door
       walk_on(edit route, try bends(level, style, route.end(), stretch, position), position)
-      route.legs.push(step.leg)
-      stretch = Stretch { triangles: [], starts_at_door: stretch.ends_at_door }
+      route.legs.push(leg)
+      pause_count += 1
+      stretch = Stretch { triangles: corridor.stretches[pause_count], starts_at_door: is_door }
     }
 
-    stretch.enter(step.triangle)
-    for triangle in step.onward { stretch.enter(triangle) }
-    position = step.leg.to
+    position = leg.to
   }
 
   walk_on(edit route, try bends(level, style, route.end(), stretch, position), position)
@@ -55,20 +55,21 @@ fn walk_on(edit route: Route, by_way_of: [Point], to: Point) {
 }
 
 // The old path from the start or a pause to the next pause or the end.
-data Stretch { triangles: List<Size>, starts_at_door: Bool = false, ends_at_door: Bool = false }
+data Stretch { triangles: [Size], starts_at_door: Bool = false, ends_at_door: Bool = false }
 
-// Going straight back takes the last triangle out again, since the funnel can't follow a dead end.
-fn Stretch.enter(edit self, triangle: Size) {
-  if @triangles.get(@triangles.size - 2) == triangle {
-    @triangles.pop()
-  } else if @triangles.last() != triangle {
-    @triangles.push(triangle)
+// Where a climb was left out, a corridor can go straight back, and the funnel can't follow that.
+fn without_dead_ends(triangles: [Size]) -> List<Size> {
+  var kept = List<Size>()
+  for triangle in triangles {
+    if kept.get(kept.size - 2) == triangle { kept.pop() } else { kept.push(triangle) }
   }
+
+  kept
 }
 
 // Returns the waypoints of a taut path along the stretch, without its two ends.
 fn bends(level: Level, style: Style, from: Point, stretch: Stretch, to: Point) -> List<Point>? {
-  triangles = stretch.triangles[..]
+  triangles = without_dead_ends(stretch.triangles)
   match style {
     :in_corridor => {
       portals = try portals_along(level, triangles)

@@ -85,15 +85,16 @@ test "a path turns right around at the tip of a thin wall" {
   (from, to) = (swapped_if(is_swapped, at(0.2, 1)), swapped_if(is_swapped, at(0.4, 1)))
   level = Level.build(blueprint)
   var finder = finder_for(level)
-  corridor = finder.find(Spot { point: from, triangles: [1] }, Spot { point: to, triangles: [4] })
-  route = straighten(level, corridor else panic("there's a way around"))
+  answer = finder.find(Spot { point: from, triangles: [1] }, Spot { point: to, triangles: [4] })
+  route = straighten(level, Corridor.of(answer else panic("there's a way around")))
   expect route == walk([from, at(1, 1), to])
 }
 
 test "a broken corridor gives no path" {
   level = Level.build(grid(["..."]))
-  corridor = corridor_for(level, at(0.1, 0.9), at(2.9, 0.1)) else panic("the hall is connected")
-  expect straighten(level, Corridor { ..corridor, first_triangle: each(4, 99) }) is none
+  var corridor = corridor_for(level, at(0.1, 0.9), at(2.9, 0.1)) else panic("the hall is connected")
+  corridor.stretches[0][0] = each(4, 99)
+  expect straighten(level, corridor) is none
 }
 
 fn distance_from_above(from: Point, to: Point) -> F64 { distance(from, Point { ..to, z: from.z }) }
@@ -138,32 +139,32 @@ fn shortest_through(gates: [List<Point>]) -> F64 {
   best[best.size - 1].2
 }
 
-// The model of rule 6. A pause is a gate that's a single point, and nothing can be cut across it.
-fn shortest_in(level: Level, corridor: Corridor) -> F64 {
-  var gates: List<List<Point>> = [[corridor.start]]
-  var total = 0.0, triangle = corridor.first_triangle, position = corridor.start
-  for step in corridor.steps {
-    if step.leg.move != :walk {
-      gates.push([position])
-      total += shortest_through(gates) + distance_from_above(position, step.leg.to)
-      gates = [[step.leg.to]]
-      triangle = step.triangle
-    }
-
-    for next in [step.triangle] + step.onward {
-      if next == triangle { continue }
-      shared = level.blueprint.triangles[triangle].filter(
-        vertex => level.blueprint.triangles[next].has(vertex)
-      )
-      gates.push(shared.map(vertex => level.blueprint.vertices[vertex]))
-      triangle = next
-    }
-
-    position = step.leg.to
+fn shortest_over(blueprint: Blueprint, from: Point, triangles: [Size], to: Point) -> F64 {
+  var gates: List<List<Point>> = [[from]]
+  for i in 1..triangles.size {
+    (before, after) = (blueprint.triangles[triangles[i - 1]], blueprint.triangles[triangles[i]])
+    gates.push(before.filter(vertex => after.has(vertex)).map(vertex => blueprint.vertices[vertex]))
   }
 
-  gates.push([position])
-  total + shortest_through(gates)
+  gates.push([to])
+  shortest_through(gates)
+}
+
+// The model of rule 6. Nothing can be cut across a pause.
+fn shortest_in(level: Level, corridor: Corridor) -> F64 {
+  var from = corridor.old_route.start, position = from, stretch = 0, total = 0.0
+  for leg in corridor.old_route.legs {
+    if leg.move != :walk {
+      total += shortest_over(level.blueprint, from, corridor.stretches[stretch], position)
+      total += distance_from_above(position, leg.to)
+      from = leg.to
+      stretch += 1
+    }
+
+    position = leg.to
+  }
+
+  total + shortest_over(level.blueprint, from, corridor.stretches[stretch], position)
 }
 
 test "seen from above, a path is the shortest through its corridor" (
@@ -188,7 +189,7 @@ test "on flat floors, the new path is always fit to use" (seed: u32, is_regular:
   for (from, to) in trips {
     corridor = corridor_for(level, from, to) else continue
     route = straighten(level, corridor) else panic("the corridor is whole")
-    old_route = corridor.old_route()
+    old_route = corridor.old_route
     expect route.start == from
       and route.end() == to
       and route.pause_moves() == old_route.pause_moves()

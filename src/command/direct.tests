@@ -241,7 +241,7 @@ test "--direct keeps rule 9, and changes no more of a line than it has to" (
     if corridor_for(level, from, to) is some(corridor) {
       route = straighten(level, corridor, :direct) else panic("the corridor is whole")
       expect route.start == from and route.end() == to
-      expect pauses(route) == pauses(corridor.old_route())
+      expect pauses(route) == pauses(corridor.old_route)
       expect is_length_of(line.direct_length, route)
 
       is_allowed = floor_model.allows(blueprint, route)

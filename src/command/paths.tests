@@ -97,7 +97,7 @@ test "from the files to the printed lines, every trip keeps rules 1 to 5" (
     }
 
     corridor = corridor_for(level, from, to) else panic("there's a way")
-    old_route = corridor.old_route()
+    old_route = corridor.old_route
     new_route = straighten(level, corridor) else panic("the corridor is whole")
     route = route_in(blueprint, line.waypoints) else panic("the waypoints make a route")
 

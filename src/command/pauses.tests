@@ -144,7 +144,7 @@ test "among shelves, the old search often climbs a ladder only to come back" {
     World { level, trips } = World(u32(seed), Terrain.all[seed % 3], layout)
     for (from, to) in trips {
       found = answer_for(level, from, to)
-      if found is some(corridor) and comes_back(corridor.old_route()) { count += 1 }
+      if found is some(answer) and comes_back(answer.route()) { count += 1 }
     }
   }
 
