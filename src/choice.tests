@@ -16,7 +16,7 @@ fn by_way_of(y: F64) -> Route { walk([trip.from, at(1, y), at(2, y), trip.to]) }
 test "a new path that's shorter, or as long, is used" {
   new_route = by_way_of(each(1.0, 0.5))
   choice = choose(pit(), trip, by_way_of(0.5), new_route)
-  expect choice.route == new_route and choice.rejection is none
+  expect choice.chosen == Chosen { route: new_route, kind: :new_path }
 }
 
 test "a new path that's longer or unsafe gives way to the old one, and says why" {
@@ -30,12 +30,12 @@ test "a new path that's longer or unsafe gives way to the old one, and says why"
   )
 
   choice = choose(pit(), trip, by_way_of(0.5), new_route)
-  expect choice.route == by_way_of(0.5) and choice.rejection == rejection
+  expect choice.chosen == Chosen { route: by_way_of(0.5), kind: :old_path(rejection) }
 }
 
 test "an old path that isn't safe is never used" {
   old_route = each(by_way_of(1.5), walk([trip.from]))
-  expect choose(pit(), trip, old_route, by_way_of(each(0.0, 1.5))).route is none
+  expect choose(pit(), trip, old_route, by_way_of(each(0.0, 1.5))).chosen is none
 }
 
 test "a direct path is used if it's shorter or as long, and safe, and has the same pauses" {
@@ -48,7 +48,9 @@ test "a direct path is used if it's shorter or as long, and safe, and has the sa
     (Route { start: trip.from, legs: [Leg { to: trip.to, move: :ladder(0) }] }, false),
   )
 
-  expect weigh_direct(pit(), trip, by_way_of(0.5), route).is_used == is_used
+  usual = choose(pit(), trip, by_way_of(0), by_way_of(0.5))
+  expect weigh_direct(pit(), trip, usual, route).chosen
+    == if is_used { Chosen { route, kind: :direct_path(by_way_of(0.5)) } } else { usual.chosen }
 }
 
 test "each path has its own length and its own floor check" {

@@ -1,6 +1,6 @@
 // Writes what happened to a trip as one line of JSON.
 import json { Json }
-import ./choice { Choice, Direct, Measures }
+import ./choice { Choice, Measures }
 import ./geometry { Point, units_per_millimeter }
 import ./level/blueprint { Blueprint }
 import ./planner { Outcome }
@@ -62,42 +62,33 @@ spec fn show_measures(length: F64?, word: Text?, measures: Measures?) -> Bool {
   }
 }
 
-// Each path has its own length and verdict, and there's a reason unless the new path or the direct
-// one was chosen.
-spec fn TripReport.explains(self, outcome: Outcome) -> Bool {
+// Each path has its own length and verdict.
+spec fn TripReport.shows_measures(self, outcome: Outcome) -> Bool {
   match outcome {
-    :impossible(obstacle) => @reason == obstacle.name
-      and @old_length is none
+    :impossible(_) => @old_length is none
       and @new_length is none
       and @direct_length is none
       and @floor_check is none
-    :compared(choice, direct) => @floor_check is some(check)
+    :compared(choice) => @floor_check is some(check)
       and show_measures(@old_length, check.old_path, choice.old_measures)
       and show_measures(@new_length, check.new_path, choice.new_measures)
-      and show_measures(@direct_length, check.direct_path, direct?.measures)
-      and if direct is some(own) and own.is_used {
-        @reason is none
-      } else if choice.route is none {
-        @reason == "no_safe_path"
-      } else if choice.rejection is some(why) {
-        @reason == why.name
-      } else {
-        @reason is none
-      }
+      and show_measures(@direct_length, check.direct_path, choice.direct_measures)
   }
 }
 
+// It has the chosen path, and there's a reason unless that's the new one or the direct one.
 spec fn TripReport.shows(self, blueprint: Blueprint, trip: Str, outcome: Outcome) -> Bool {
-  @trip == trip
-    and @explains(outcome)
-    and if outcome is :compared(_, some(direct)) and direct.is_used {
-      @path == "direct" and show_route(@waypoints, blueprint, direct.route)
-    } else if outcome is :compared(choice, _) and choice.route is some(route) {
-      @path == (if choice.rejection is none { "new" } else { "old" })
-        and show_route(@waypoints, blueprint, route)
-    } else {
-      @path == "none" and @waypoints.size == 0
+  @trip == trip and @shows_measures(outcome) and match outcome {
+    :impossible(obstacle) => @path == "none" and @reason == obstacle.name and @waypoints.size == 0
+    :compared(choice) => match choice.chosen {
+      none => @path == "none" and @reason == "no_safe_path" and @waypoints.size == 0
+      some(chosen) => show_route(@waypoints, blueprint, chosen.route) and match chosen.kind {
+        :direct_path(_) => @path == "direct" and @reason is none
+        :new_path => @path == "new" and @reason is none
+        :old_path(why) => @path == "old" and @reason == why.name
+      }
     }
+  }
 }
 
 // A coordinate has at most ten digits, so the nearest float is printed as exactly those digits.
@@ -131,36 +122,31 @@ fn verdict(measures: Measures) -> Text {
   if measures.is_walkable { "passed" } else { "failed" }
 }
 
-fn comparison(blueprint: Blueprint, trip: Str, choice: Choice, direct: Direct?) -> TripReport {
-  is_direct = direct is some(own) and own.is_used
-  chosen = if is_direct { direct?.route } else { choice.route }
+// Returns the line's `path` and `reason`.
+fn path_and_reason(choice: Choice) -> (Text, Text?) {
+  chosen = choice.chosen else return ("none", "no_safe_path")
+  match chosen.kind {
+    :direct_path(_) => ("direct", none)
+    :new_path => ("new", none)
+    :old_path(why) => ("old", Text(why.name))
+  }
+}
+
+fn comparison(blueprint: Blueprint, trip: Str, choice: Choice) -> TripReport {
+  (path, reason) = path_and_reason(choice)
   TripReport {
     trip,
-    path: if is_direct {
-      "direct"
-    } else if choice.route is none {
-      "none"
-    } else if choice.rejection is none {
-      "new"
-    } else {
-      "old"
-    },
-    reason: if is_direct {
-      none
-    } else if choice.route is none {
-      "no_safe_path"
-    } else {
-      choice.rejection.map(why => Text(why.name))
-    },
+    path,
+    reason,
     old_length: meters(choice.old_measures.length),
     new_length: choice.new_measures.map(measures => meters(measures.length)),
-    direct_length: direct.map(own => meters(own.measures.length)),
+    direct_length: choice.direct_measures.map(measures => meters(measures.length)),
     floor_check: FloorCheck {
       old_path: verdict(choice.old_measures),
       new_path: choice.new_measures.map(verdict),
-      direct_path: direct.map(own => verdict(own.measures)),
+      direct_path: choice.direct_measures.map(verdict),
     },
-    waypoints: if chosen is some(route) { waypoints(blueprint, route) } else { [] },
+    waypoints: if choice.chosen is some(chosen) { waypoints(blueprint, chosen.route) } else { [] },
   }
 }
 
@@ -169,7 +155,7 @@ fn report_of(blueprint: Blueprint, trip: Str, outcome: Outcome) -> TripReport {
 
   match outcome {
     :impossible(obstacle) => TripReport { trip, path: "none", reason: obstacle.name }
-    :compared(choice, direct) => comparison(blueprint, trip, choice, direct)
+    :compared(choice) => comparison(blueprint, trip, choice)
   }
 }
 

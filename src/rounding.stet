@@ -1,5 +1,6 @@
 // Rounds a path's waypoints for --places. The game follows the numbers that are printed, so the
 // rules have to hold for those, and a waypoint keeps its digits where they wouldn't.
+import ./choice { Choice, Chosen }
 import ./draft { Draft }
 import ./floor_check
 import ./geometry { Coordinate, Point, distance }
@@ -53,6 +54,14 @@ spec fn is_harmless(level: Level, route: Route, exact: Route, max_length: Int) -
     and route.length() <= max_length
 }
 
+// The outcome has this route in place of the exact one's. Which path was chosen and why, the
+// lengths and the verdicts all stay.
+spec fn is_rerouted(outcome: Outcome, exact: Outcome, route: Route) -> Bool {
+  exact is :compared(choice)
+    and choice.chosen is some(chosen)
+    and outcome == :compared(Choice { ..choice, chosen: Chosen { ..chosen, route } })
+}
+
 // Rounds the path that the character is to take. It has been chosen and measured already.
 pub fn round_path(level: Level, take outcome: Outcome, places: Places) -> Outcome {
   proved require outcome.is_sound(level)
@@ -64,7 +73,7 @@ pub fn round_path(level: Level, take outcome: Outcome, places: Places) -> Outcom
   claim if places == 4 or (old outcome).route() is none { result == old outcome }
   claim if (old outcome).route() is some(exact) {
     result.route() is some(route)
-      and result == (old outcome).with_route(route)
+      and is_rerouted(result, old outcome, route)
       and is_rounding_of(route, exact, places)
   }
 
@@ -75,25 +84,31 @@ pub fn round_path(level: Level, take outcome: Outcome, places: Places) -> Outcom
 
   claim if (old outcome).is_sound(level) { result.is_sound(level) }
 
-  // Rule 9. A direct path only gets longer if it's still no longer than the other, once rounded.
-  claim if (old outcome) is :compared(choice, some(direct))
-      and direct.is_used
-      and choice.route is some(usual)
+  // Rule 9. A direct path only gets longer if it's still no longer than the usual, once rounded.
+  claim if (old outcome) is :compared(choice)
+      and choice.chosen is some(direct)
+      and direct.kind is :direct_path(usual)
       and result.route() is some(route) {
     route.length() <= direct.route.length()
       or route.length() <= round_route(level, usual, places, choice.old_measures.length).length()
   }
 
   if places == all_places { return outcome }
-  :compared(choice, direct) = outcome else return outcome
-  usual = round_route(level, choice.route else return outcome, places, choice.old_measures.length)
-  if direct is some(own) and own.is_used {
-    // Rule 9. The trip would be given `usual` without --direct.
-    max_length = max(own.route.length(), usual.length())
-    outcome.with_route(round_route(level, own.route, places, max_length))
-  } else {
-    outcome.with_route(usual)
+  if edit outcome is :compared(choice) and edit choice.chosen is some(chosen) {
+    chosen.route = round_chosen(level, chosen, places, choice.old_measures.length)
   }
+
+  outcome
+}
+
+fn round_chosen(level: Level, chosen: Chosen, places: Places, old_length: Int) -> Route {
+  proved require is_walkable(level, chosen.route) and is_walkable(level, chosen.usual_route())
+
+  usual = round_route(level, chosen.usual_route(), places, old_length)
+  if chosen.kind is not :direct_path(_) { return usual }
+
+  // Rule 9. The trip would be given `usual` without --direct.
+  round_route(level, chosen.route, places, max(chosen.route.length(), usual.length()))
 }
 
 fn round_coordinate(exact: Coordinate, places: Places) -> Coordinate {

@@ -148,8 +148,7 @@ test "rounding doesn't lengthen a direct path beyond the other one, as that woul
     bend => walk([trip.from, bend, trip.to])
   ) else panic("there are four")
 
-  weighed = weigh_direct(level, trip, other, direct)
-  expect weighed.is_used
-  expect round_path(level, :compared(choose(level, trip, old_route, other), weighed), 1).route()
-    == printed
+  choice = weigh_direct(level, trip, choose(level, trip, old_route, other), direct)
+  expect choice.chosen?.kind == :direct_path(other)
+  expect round_path(level, :compared(choice), 1).route() == printed
 }
