@@ -4,8 +4,6 @@ import ./geometry { Point }
 import ./level { Level }
 import ./route { Leg, Route }
 
-// Waypoint 0 is the route's start, and each other is the end of the leg before it.
-//
 // It isn't enough to get to a waypoint, since a move can lead to the wrong side of a wall, or to
 // the wrong floor. So each has two lists of triangles. They're complete at first, but a move can
 // open ways that they don't show.
@@ -14,7 +12,8 @@ pub type Draft {
   from_start: List<List<Size>>,  // A character can get to these from the route's start.
   to_end: List<List<Size>>,      // From these, it can get to the route's end.
 }
-  claim @from_start.size == @route.legs.size + 1 and @to_end.size == @route.legs.size + 1
+  claim @from_start.size == @route.last_waypoint() + 1
+    and @to_end.size == @route.last_waypoint() + 1
 
 // Its lists only name this level's triangles.
 pub spec fn Draft.is_for(self, level: Level) -> Bool {
@@ -25,7 +24,7 @@ pub spec fn Draft.is_for(self, level: Level) -> Bool {
 pub fn Draft.new(level: Level, route: Route) -> Draft {
   claim result.route == route and result.is_for(level)
 
-  last = route.legs.size
+  last = route.last_waypoint()
   unknown = List.filled(last + 1, List<Size>())
   var draft = Draft { route, from_start: unknown, to_end: unknown }
   draft.from_start[0] = level.triangles_under(route.start)
@@ -34,23 +33,20 @@ pub fn Draft.new(level: Level, route: Route) -> Draft {
   draft
 }
 
-pub fn Draft.point(self, waypoint: Size) -> Point {
-  proved require waypoint <= @route.legs.size
+// Moves the waypoints from `first` to `last` to one point, and returns true, if the route is then
+// known to be walkable. They can't include either of its ends.
+pub fn Draft.try_move(edit self, level: Level, first: Size, last: Size, to: Point) -> Bool {
+  proved require @is_for(level) and 0 < first <= last < @route.last_waypoint()
+  claim @is_for(level) and @route.last_waypoint() == old @route.last_waypoint()
 
-  if waypoint == 0 { @route.start } else { @route.legs[waypoint - 1].to }
-}
-
-// Moves the waypoints between `before` and `after` to one point, and returns true, if the route is
-// then known to be walkable.
-pub fn Draft.try_move(edit self, level: Level, before: Size, after: Size, to: Point) -> Bool {
-  proved require @is_for(level) and before < after <= @route.legs.size
-  claim @is_for(level) and @route.legs.size == old @route.legs.size
-
-  moved = @route.legs[before..after - 1].map(leg => Leg { ..leg, to })
-  landed = follow_legs(level, @from_start[before], @point(before), moved + [@route.legs[after - 1]])
+  (before, after) = (first - 1, last + 1)
+  var legs = List<Leg>()
+  for waypoint in first..=last { legs.push(Leg { ..@route.leg_to(waypoint), to }) }
+  legs.push(@route.leg_to(after))
+  landed = follow_legs(level, @from_start[before], @route.point(before), legs)
   if not Set.of(landed).has_any(Set.of(@to_end[after])) { return false }
 
-  for edit leg in @route.legs[before..after - 1] { leg.to = to }
+  for waypoint in first..=last { @route.leg_to(waypoint).to = to }
   @look_again(level, before, after)
   true
 }
@@ -59,18 +55,18 @@ pub fn Draft.try_move(edit self, level: Level, before: Size, after: Size, to: Po
 // a triangle. One that only gains isn't passed on, or moves that opened and closed another floor by
 // turns would each go along the whole route.
 fn Draft.look_again(edit self, level: Level, before: Size, after: Size) {
-  proved require @is_for(level) and after <= @route.legs.size
+  proved require @is_for(level) and after <= @route.last_waypoint()
   claim @is_for(level) and @route == old @route
 
   for at in before + 1..@from_start.size {
-    found = follow_legs(level, @from_start[at - 1], @point(at - 1), [@route.legs[at - 1]])
+    found = follow_legs(level, @from_start[at - 1], @route.point(at - 1), [@route.leg_to(at)])
     has_lost = replace_list(edit @from_start[at], found)
     if at >= after and not has_lost { break }
   }
 
   for at in reverse 0..after {
-    back = Leg { ..@route.legs[at], to: @point(at) }
-    found = follow_legs(level, @to_end[at + 1], @point(at + 1), [back])
+    back = Leg { ..@route.leg_to(at + 1), to: @route.point(at) }
+    found = follow_legs(level, @to_end[at + 1], @route.point(at + 1), [back])
     has_lost = replace_list(edit @to_end[at], found)
     if at <= before and not has_lost { break }
   }

@@ -2,9 +2,9 @@ import random
 import ./floor_check
 import ./samples { gallery, nudged, stroll }
 
-fn with_moved(route: Route, leg: Size, to: Point) -> Route {
+fn with_moved(route: Route, waypoint: Size, to: Point) -> Route {
   var moved = route
-  moved.legs[leg].to = to
+  moved.leg_to(waypoint).to = to
   moved
 }
 
@@ -12,12 +12,12 @@ test "a new draft allows just the moves that the floor check does" (seed: u32) {
   var rng = random.new(seed)
   level = gallery(edit rng)
   route = stroll(level, edit rng)
-  for leg in 0..route.legs.size - 1 {
+  for waypoint in 1..route.last_waypoint() {
     var draft = Draft(level, route)
-    to = nudged(route.legs[leg].to, edit rng)
-    moved = with_moved(route, leg, to)
+    to = nudged(route.point(waypoint), edit rng)
+    moved = with_moved(route, waypoint, to)
     is_allowed = floor_check.passes(level, moved)
-    expect draft.try_move(level, leg, leg + 2, to) == is_allowed
+    expect draft.try_move(level, waypoint, waypoint, to) == is_allowed
     expect draft.route == if is_allowed { moved } else { route }
   }
 }
@@ -27,8 +27,8 @@ test "a draft stays walkable, whatever moves are tried in whatever order" (seed:
   level = gallery(edit rng)
   var draft = Draft(level, stroll(level, edit rng))
   for _ in 0..100 {
-    leg = rng.below(draft.route.legs.size - 1)
-    if draft.try_move(level, leg, leg + 2, nudged(draft.point(leg + 1), edit rng)) {
+    waypoint = 1 + rng.below(draft.route.last_waypoint() - 1)
+    if draft.try_move(level, waypoint, waypoint, nudged(draft.route.point(waypoint), edit rng)) {
       expect floor_check.passes(level, draft.route)
     }
   }

@@ -129,23 +129,27 @@ fn round_point(exact: Point, places: Places) -> Point {
   }
 }
 
-// `which` says for each leg whether to round its end.
-fn round_some(exact: Route, places: Places, which: [Bool]) -> Route {
-  proved require which.size == exact.legs.size
+// `is_picked` says for each waypoint whether to round it. The start is never rounded.
+fn round_some(exact: Route, places: Places, is_picked: [Bool]) -> Route {
+  proved require is_picked.size == exact.last_waypoint() + 1
   claim is_rounding_of(result, exact, places)
 
-  legs = List.filled_by(exact.legs.size, i => {
-    leg = exact.legs[i]
-    if which[i] { Leg { ..leg, to: round_point(leg.to, places) } } else { leg }
-  })
+  var route = exact
+  for waypoint in 1..=exact.last_waypoint() {
+    invariant is_rounding_of(route, exact, places)
 
-  Route { start: exact.start, legs }
+    if is_picked[waypoint] {
+      route.leg_to(waypoint).to = round_point(exact.point(waypoint), places)
+    }
+  }
+
+  route
 }
 
-// Says for each leg whether its end may move at all. The ends of the trip and of a ladder may not.
+// Says for each waypoint whether it may move at all. The ends of the trip and of a ladder may not.
 fn movable(level: Level, route: Route) -> List<Bool> {
   proved require is_walkable(level, route)
-  claim result.size == route.legs.size
+  claim result.size == route.last_waypoint() + 1
 
   proof walkable_stays_on_floor(level, route)
   var fixed = Set.of([route.start, route.end()])
@@ -155,7 +159,7 @@ fn movable(level: Level, route: Route) -> List<Bool> {
     }
   }
 
-  route.legs.map(leg => not fixed.has(leg.to))
+  List.filled_by(route.last_waypoint() + 1, waypoint => not fixed.has(route.point(waypoint)))
 }
 
 fn can_replace(level: Level, route: Route, exact: Route, max_length: Int) -> Bool {
@@ -174,30 +178,30 @@ fn round_route(level: Level, exact: Route, places: Places, max_length: Int) -> R
   if can_replace(level, whole, exact, max_length) { return whole }
 
   // A pass can open a way over another floor, or the other side of a wall, that only the next sees.
-  var which = List.filled(exact.legs.size, false), route = exact
+  var is_rounded = List.filled(may_move.size, false), route = exact
   loop {
-    more = roundable(level, route, places, may_move, max_length)
-    if more.is_empty() { break }
-    for leg in more { which[leg] = true }
-    route = round_some(exact, places, which)
+    moved = round_in_one_pass(level, route, places, may_move, max_length)
+    if moved.is_empty() { break }
+    for waypoint in moved { is_rounded[waypoint] = true }
+    route = round_some(exact, places, is_rounded)
   }
 
   // The passes only propose a route. It's the floor check and the route's own measure that decide.
   if can_replace(level, route, exact, max_length) { route } else { exact }
 }
 
-// The waypoints between `before` and `after`, which are all at one point. A door has one on each
-// side, and they have to move together.
-data Halt { before: Size, after: Size, rounded: Point }
+// The waypoints from `first` to `last`, which are all at one point. A door has one on each side,
+// and they have to move together.
+data Halt { first: Size, last: Size, rounded: Point }
 
 // The route has a waypoint on each side of the halt.
-spec fn Halt.is_inside(self, route: Route) -> Bool { @before < @after <= route.legs.size }
+spec fn Halt.is_inside(self, route: Route) -> Bool { 0 < @first <= @last < route.last_waypoint() }
 
 // How much longer rounding would make the route. It's none if the halt is rounded already.
-fn Halt.cost(self, draft: Draft) -> F64? {
-  proved require @is_inside(draft.route)
+fn Halt.cost(self, route: Route) -> F64? {
+  proved require @is_inside(route)
 
-  (from, exact, to) = (draft.point(@before), draft.point(@before + 1), draft.point(@after))
+  (from, exact, to) = (route.point(@first - 1), route.point(@first), route.point(@last + 1))
   if exact == @rounded { return none }
   (distance(from, @rounded) + distance(@rounded, to))
     - (distance(from, exact) + distance(exact, to))
@@ -206,57 +210,60 @@ fn Halt.cost(self, draft: Draft) -> F64? {
 // A halt ends where the route goes on. So the waypoints at the route's end are never one, even if
 // an earlier pass rounded some of them onto it.
 fn movable_halts(route: Route, places: Places, may_move: [Bool]) -> List<Halt> {
-  proved require may_move.size == route.legs.size
+  proved require may_move.size == route.last_waypoint() + 1
   claim every halt in result { halt.is_inside(route) }
 
-  var halts = List<Halt>(), before = 0
-  for next in 1..route.legs.size {
-    point = route.legs[before].to
-    if route.legs[next].to == point { continue }
+  var halts = List<Halt>(), first = 1
+  for last in 1..route.last_waypoint() {
+    (point, next) = (route.point(first), last + 1)
+    if route.point(next) == point { continue }
 
-    if may_move[before] {
-      halts.push(Halt { before, after: next + 1, rounded: round_point(point, places) })
+    if may_move[first] {
+      halts.push(Halt { first, last, rounded: round_point(point, places) })
     }
 
-    before = next
+    first = next
   }
 
   halts
 }
 
-// Rounds each waypoint that leaves the route walkable and short enough, and returns the legs whose
-// ends moved.
+// Makes one pass over a draft of the route, and rounds each waypoint that leaves it walkable and
+// short enough. Returns the waypoints that moved.
 //
 // The cheapest goes first, and then its two neighbors are tried again. So it doesn't take another
 // pass for one waypoint to make room for the next, in whatever order they lie.
-fn roundable(
+fn round_in_one_pass(
   level: Level,
   route: Route,
   places: Places,
   may_move: [Bool],
   max_length: Int,
 ) -> List<Size> {
-  proved require may_move.size == route.legs.size
-  claim every leg in result { leg < route.legs.size }
+  proved require may_move.size == route.last_waypoint() + 1
+  claim every waypoint in result { waypoint <= route.last_waypoint() }
+
+  // A length is rounded to the nearest unit, so a route can be up to half a unit over the limit
+  // and still measure no more than it.
+  var spare = F64(max_length) + 0.5 - route.exact_length()
 
   halts = movable_halts(route, places, may_move)
-  var draft = Draft(level, route), moved = List<Size>()
-  var spare = F64(max_length) + 0.5 - route.exact_length(), queue = Heap<(F64, Size)>()
+  var draft = Draft(level, route), moved = List<Size>(), queue = Heap<(F64, Size)>()
   for i, halt in halts {
-    if halt.cost(draft) is some(cost) { queue.push((cost, i), (a, b) => a < b) }
+    if halt.cost(draft.route) is some(cost) { queue.push((cost, i), (a, b) => a < b) }
   }
 
   while queue.pop((a, b) => a < b) is some((cost, i)) and cost < spare {
     invariant every entry in queue.items() { entry.1 < halts.size }
 
     halt = halts[i]
-    if halt.cost(draft) != cost { continue }  // It has been rounded, or queued again.
-    if not draft.try_move(level, halt.before, halt.after, halt.rounded) { continue }
+    if halt.cost(draft.route) != cost { continue }  // It has been rounded, or queued again.
+    if not draft.try_move(level, halt.first, halt.last, halt.rounded) { continue }
 
     spare -= cost
-    for leg in halt.before..halt.after - 1 { moved.push(leg) }
+    for waypoint in halt.first..=halt.last { moved.push(waypoint) }
     for next in [i - 1, i + 1] {
-      if halts.get(next)?.cost(draft) is some(new_cost) {
+      if halts.get(next)?.cost(draft.route) is some(new_cost) {
         queue.push((new_cost, next), (a, b) => a < b)
       }
     }

@@ -18,6 +18,17 @@ pub spec fn pauses_in(legs: [Leg]) -> [Leg] {
   legs.filter(leg => leg.move is :door(_) | :ladder(_))
 }
 
+// Waypoints are numbered from 0, which is the start. Each other is the end of a leg.
+pub fn Route.last_waypoint(self) -> Size { @legs.size }
+
+pub fn Route.leg_to(self, waypoint: Size) -> edit Leg { @legs[waypoint - 1] }
+
+pub fn Route.point(self, waypoint: Size) -> Point {
+  proved require waypoint <= @last_waypoint()
+
+  if waypoint == 0 { @start } else { @leg_to(waypoint).to }
+}
+
 pub fn Route.end(self) -> Point {
   claim @runs_between(@start, result)
 
