@@ -8,7 +8,8 @@ Comments and tests cite these by number.
 2. A path starts and ends exactly where its trip does.
 3. A character uses the same ladders and doors as the old path, in the same order, and pauses at
    each. The old path is the old module's, less each climb that comes straight back, by the same
-   ladder or a copy of it. So no path makes such a climb, and no trip loses its path because of that.
+   ladder or a copy of it. So no path makes such a climb, and no trip loses its path because of
+   that.
 4. No path is longer than the old one.
 5. A new path that is longer, or fails the floor check, gives way to the old one. No other does.
    That settles the trip's *usual* path, which is the one that it gets without `--direct`.
@@ -38,7 +39,8 @@ Comments and tests cite these by number.
   above, two triangles on the same side of a shared edge, a door that isn't on a shared edge, or two
   doors on one edge.
 - A triangle that's drawn twice is only reported if the triangles and doors have no other flaw, and
-  before any ladder. A copy with the same vertex numbers is reported as on the same side of an edge.
+  before any ladder. The message names the first triangle that repeats an earlier one, and that
+  earlier one. A copy with the same vertex numbers is reported as on the same side of an edge.
 - A refusal for ladders names the first bad one in the file. If that one has an end off the floor,
   that's the reason given, even if its other end isn't clear.
 - Names needn't be unique, so a wide door can be several edges with one name.
@@ -54,11 +56,14 @@ Comments and tests cite these by number.
   along the doorway from another.
 - A route that's equally short on the old module's measure may be chosen either way, but the same
   input always gives the same output.
-- Where a climb is left out, the corridor goes around the ladder's end by the fewest triangles, and
-  never through a door. So a new path may still bend there. `--places` may round that point.
+- Where a climb is left out, the old path walks to that end of the ladder and goes on with no pause.
+  The corridor goes around that point by the fewest triangles, and never through a door. So a new
+  path may still bend there, or may not touch it. `--places` may round that point.
 - A ladder whose two ends are the same point is used like any other, since nothing comes back.
 
 ### The new path
+- A path pauses in the middle of a door's edge, though `--places` may move that point within the
+  doorway.
 - A new path that's exactly as long as the old one is used. One that's longer gives way as a whole.
   It's taut from above, so on stairs it can be longer, and the whole trip then keeps its zigzag.
 - If the new path gives way and the old one fails the floor check, the trip gets no path.
@@ -66,6 +71,8 @@ Comments and tests cite these by number.
   vertex that it would pass within 0.1 mm in x and y, so that the rounding can't cut that corner.
 
 ### The direct path
+- Only a trip that has a usual path gets a direct one. If that gives way, `path`, `reason` and
+  `waypoints` are those of the usual path.
 - When the straight line is blocked, a direct path keeps the old path's side, even where the trip
   starts or ends in a doorway, on a thin wall or on two floors. So it can bend around that door's
   own post.
