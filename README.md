@@ -102,11 +102,12 @@ in the format, there are two to watch for.
   to 0.1 mm, which there can put a new or a direct path off the floor.
 
 ## Options
-### `--direct` This gives each trip a third path, which may leave the old corridor. It uses the same
-doors and ladders, in the same direction, and pauses at the same points. Between pauses it's a
-straight line, seen from above, if the floor leads that way. Otherwise it's the old path pulled
-tight around walls, holes and the doors that it doesn't use. It ignores bumps that the floor check
-allows, so a character can be up to 5 cm off the floor.
+### `--direct`
+This gives each trip a third path, which may leave the old corridor. It uses the same doors and
+ladders, in the same direction, and pauses at the same points. Between pauses it's a straight line,
+seen from above, if the floor leads that way. Otherwise it's the old path pulled tight around walls,
+holes and the doors that it doesn't use. It ignores bumps that the floor check allows, so a
+character can be up to 5 cm off the floor.
 
 The direct path is used if it passes the floor check and is no longer than the *usual path*, which
 the trip gets without the option. Either way, the line gains its `direct_length` and its verdict.
