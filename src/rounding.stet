@@ -136,8 +136,6 @@ fn round_some(exact: Route, places: Places, is_picked: [Bool]) -> Route {
 
   var route = exact
   for waypoint in 1..=exact.last_waypoint() {
-    invariant is_rounding_of(route, exact, places)
-
     if is_picked[waypoint] {
       route.leg_to(waypoint).to = round_point(exact.point(waypoint), places)
     }

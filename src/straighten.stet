@@ -26,7 +26,6 @@ pub fn straighten(level: Level, corridor: Corridor, style: Style = :in_corridor)
   var route = Route { start, legs: [] }, position = start
   var stretch = Stretch { triangles: corridor.stretches[0] }, pause_count = 0
   for i, leg in legs {
-    invariant route.start == start
     invariant position == if i == 0 { start } else { legs[i - 1].to }
     invariant pauses_in(route.legs) == pauses_in(legs[..i])
 

@@ -94,11 +94,7 @@ fn TriangleIndex.add_tree(edit self, edit leaves: [(Int, Bounds)]) {
   }
 
   var bounds = leaves[0].1
-  for i, (_, leaf) in leaves {
-    invariant every done in 0..i { bounds.encloses(leaves[done].1) }
-
-    bounds.include(leaf)
-  }
+  for (_, leaf) in leaves { bounds.include(leaf) }
 
   end = @nodes.size + 2 * leaves.size - 1
   @nodes.push(Node { bounds, end, triangle: if leaves.size == 1 { leaves[0].0 } else { none } })

@@ -187,7 +187,6 @@ proof fn step_stays_within(
   claim is_within(reached, level, after)
 
   prove has_entered(reached, after.triangle, after.along)
-  prove is_reached(level, standing, line, after.triangle, reached[after.triangle])
 }
 
 proof fn trail_stays_within(

@@ -33,7 +33,7 @@ pub proof fn meet_on_edge(first: Triangle, second: Triangle, from: Point, to: Po
 
   // The far corner has no weight, so on each axis the point is a mean of the edge's ends.
   mean_is_between(u, v, 0, from.x, to.x, to.x, point.x, 0)
-  mean_is_between(u, v, 0, from.y, to.y, to.y, point.y, 0)
+  mean_is_between(u, v, 0, from.y, to.y, to.y, point.y, 0)  // This is just as for x.
   mean_is_between(u, v, 0, from.z, to.z, to.z, point.z, height_tolerance)
 }
 

@@ -217,9 +217,11 @@ proof fn search_decides(
     prove every one in triangles {
       every other in triangles { connects_at(blueprint, point, one, other) }
     } by {
-      // From the one, back to the first, and out to the other.
+      // From the one, back to the first.
       connects_to_itself(blueprint, point, one)
       are_connected_alike(blueprint, point, one, first, one)
+
+      // And from there out to the other.
       are_connected_alike(blueprint, point, one, first, other)
     }
   }
